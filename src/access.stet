@@ -1,0 +1,15 @@
+// Who may do what. Handlers reach a site only through these functions.
+import error
+import server/http { SignedIn }
+import ./site { Site }
+import ./state { State }
+
+// Leave to see a site and its figures.
+pub check Viewer { pub site_id: Text, pub site: Site }
+
+// Someone else's site gets 404, as if it didn't exist.
+pub fn viewer(state: State, caller: SignedIn<Text>, site_id: Str) -> Viewer {
+  site = error.found(state.sites.get(site_id))
+  if site.owner != caller.id { fail error.not_found() }
+  Viewer { site_id, site }
+}

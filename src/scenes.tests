@@ -1,0 +1,22 @@
+// Steps for the tests that run the real server on a simulated network, disk and clock. A scene
+// begins on 2027-03-01, just after 09:00 UTC.
+import json
+import server/scenarios { TestClient, anonymous, as_user }
+import ./main as server
+
+pub fn with_server(scene: fn()) { scenarios.run(server.main, scene) }
+
+pub fn sign_up(name: Str) -> TestClient {
+  as_user(name).with_login(anonymous().post("/join", "name={name}&password={name}+password", :form))
+}
+
+pub fn log_in(name: Str) -> TestClient {
+  as_user(name)
+    .with_login(anonymous().post("/login", "name={name}&password={name}+password", :form))
+}
+
+// Returns the new site's path.
+pub fn add_site(owner: TestClient, domain: Str = "example.com", time_zone: Str = "UTC") -> Text {
+  body = json.object().put("domain", domain).put("time_zone", time_zone).finish()
+  "/sites/{owner.post("/sites", body).text_at("id")}"
+}

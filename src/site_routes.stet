@@ -1,0 +1,53 @@
+// The routes that register and list sites.
+import codec
+import error
+import json { Json }
+import server/http { Created, Reply, Request, Response, SignedIn }
+import server/verbs { Verbs }
+import ./access
+import ./site { Domain, Site, bare_host, is_time_zone }
+import ./state { database }
+
+pub fn add_routes(edit router: http.Router<Text>) {
+  router.write("POST /sites", create)
+  router.read("GET /sites", list)
+  router.read("GET /sites/:site_id", show)
+}
+
+data SiteResponse is Json { id: Text, domain: Text, time_zone: Text }
+
+fn response_for(id: Str, site: Site) -> SiteResponse {
+  SiteResponse { id, domain: site.domain, time_zone: site.time_zone }
+}
+
+data NewSite is Json { domain: Text, time_zone: Text = "UTC" }
+
+fn create(caller: SignedIn<Text>, request: Request, new: NewSite) -> Response {
+  domain = error.check_field("domain", Domain.of(bare_host(new.domain)), "must be like example.com")
+  time_zone = error.check_field(
+    "time_zone",
+    if is_time_zone(new.time_zone) { new.time_zone } else { none },
+    "must be like Europe/Berlin",
+  )
+
+  // An id from `tx.new_id()` would tell how many sites others have made.
+  id = codec.hex(Random.bytes(16))
+  database.write(request, caller, (state, tx) => {
+    site = Site { owner: tx.user_id, domain, time_zone }
+    state.sites.insert(id, site)
+    Created(response_for(id, site)).respond()
+  })
+}
+
+data SitesResponse is Json { sites: List<SiteResponse> }
+
+fn list(caller: SignedIn<Text>, request: Request) -> SitesResponse {
+  database.read(request, state => {
+    owned = state.sites.all_with_key(it => it.owner, caller.id).to_list()
+    SitesResponse { sites: owned.map(((id, site)) => response_for(id, site)) }
+  })
+}
+
+fn show(caller: SignedIn<Text>, request: Request, site_id: Str) -> SiteResponse {
+  database.read(request, state => response_for(site_id, access.viewer(state, caller, site_id).site))
+}

@@ -1,0 +1,45 @@
+// The stored data, and the rules that every change to it has to follow.
+import server/saved_state { Tx }
+import server/store
+import ./site { Site }
+
+const max_sites_per_owner = 100
+
+pub data SiteIndexes { owner: store.Index<Text> }
+
+pub SiteIndexes is store.Indexes<Text, Site> {
+  fn add_keys(edit self, _id: Text, site: Site) { @owner.add(site.owner) }
+}
+
+pub type State { pub sites: store.Table<Text, Site, store.InMemory, SiteIndexes> = store.Table() }
+pub State is store.Tables
+
+pub const database = saved_state.Database<State>.new()
+
+// Deletes a removed member's sites. The library calls it as that member.
+pub fn State.remove_member(edit self, edit tx: Tx, _member_id: Str) {
+  State { sites: _ } = self  // A new table won't compile until it's listed here.
+  for id in @sites.all_with_key(it => it.owner, tx.user_id).keys() { @sites.remove(id) }
+}
+
+pub State is saved_state.Stored {
+  keeps_members = true
+
+  fn rules(before: State, after: State, edit tx: Tx) {
+    State { sites } = after  // A new table won't compile until it's listed here.
+
+    only_by_owner = sites.all_changes(before.sites, (_, old_site, new_site) => {
+      match (old_site, new_site) {
+        (none, some(site)) | (some(site), none) => site.owner == tx.user_id
+        else => old_site == new_site
+      }
+    })
+
+    tx.guard_rule("only its owner adds or removes a site, and nobody edits one", only_by_owner)
+    tx.guard_rule(
+      "a member has at most 100 sites",
+      sites.count_by(it => it.owner, tx.user_id) <= max_sites_per_owner,
+      message: "You have too many sites.",
+    )
+  }
+}

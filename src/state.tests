@@ -1,0 +1,36 @@
+// These tests break each rule in `State.rules` on purpose. The routes never do, so nothing else
+// would notice if a rule were weakened or removed.
+
+// Returns whether the rules let `user_id` make this edit, when Ann has the site "s".
+fn is_allowed(user_id: Str, make_edit: fn(edit State)) -> Bool {
+  var before = State {}
+  put_site(edit before, "s", "ann")
+  var after = copy before, tx = saved_state.fake_tx(user_id, Moment.epoch())
+  make_edit(edit after)
+  saved_state.run_rules(before, after, edit tx)
+  tx.broken_rule is none
+}
+
+fn put_site(edit state: State, id: Str, owner: Str) {
+  state.sites.put(id, Site { owner, domain: "example.com", time_zone: "UTC" })
+}
+
+test "only its owner adds or removes a site, and nobody edits one" {
+  expect is_allowed("ann", state => state.sites.remove("s"))
+  expect not is_allowed("bo", state => state.sites.remove("s"))
+  expect not is_allowed("bo", state => put_site(edit state, "t", "ann"))
+  expect not is_allowed("bo", state => put_site(edit state, "s", "bo"))
+  expect not is_allowed("ann", state => put_site(edit state, "s", "bo"))
+}
+
+test "a member has at most 100 sites" {
+  expect is_allowed("ann", state => for i in 1..100 { put_site(edit state, "{i}", "ann") })
+  expect not is_allowed("ann", state => for i in 1..101 { put_site(edit state, "{i}", "ann") })
+}
+
+test "a removed member's sites are deleted, and nobody else's are" {
+  var state = State {}, tx = saved_state.fake_tx("ann", Moment.epoch())
+  for owner in ["ann", "bo"] { put_site(edit state, owner, owner) }
+  state.remove_member(edit tx, "ann")
+  expect state.sites.all().keys() == ["bo"]
+}
