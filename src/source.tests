@@ -1,0 +1,38 @@
+fn classify(referrer: Str, page_address: Str = "/") -> Text {
+  source = source_of(page_address, referrer, "example.com")
+  "{source.channel.name}: {source.name}"
+}
+
+expect classify(each("", " ", "-")) == "direct: (direct)"
+
+expect classify(each("https://www.example.com/a", "http://blog.example.com"))
+  == "internal: (internal)"
+
+expect classify(each("https://www.Google.com/", "https://google.de", "https://google.co.uk/?q=a b"))
+  == "search: google"
+
+expect classify("https://uk.search.yahoo.com/") == "search: yahoo"
+expect classify("https://l.facebook.com/l.php?u=x") == "social: facebook"
+
+expect classify(each("https://mail.google.com/mail", "android-app://com.google.android.gm/"))
+  == "email: gmail"
+
+expect classify("https://ann:SECRET@www.other.org/private?SECRET") == "referral: other.org"
+expect classify(each("nonsense", "https://", "about:blank")) == "referral: (unknown)"
+
+test "a host that only looks like a known one is a referral" {
+  host = each("google.evil.org", "notgoogle.com", "docs.google.com", "example.com.evil.org")
+  expect classify("https://{host}/") == "referral: {host}"
+}
+
+test "a campaign's tag outranks the referrer" {
+  expect classify("https://google.com", "/?a=1&utm_source=Spring+News#x") == "campaign: spring news"
+  expect classify("https://google.com", each("/?utm_source=+", "/#?utm_source=a"))
+    == "search: google"
+  expect classify("", "/?utm_source={"é".repeat(200)}") == "campaign: {"é".repeat(126)}"
+}
+
+test "any view has a source, with a name that a filter can ask for" (tag: Text, referrer: Text) {
+  name = source_of("/?utm_source={tag}", each("", "https://") + referrer, "example.com").name
+  expect 1 <= name.size <= max_name_size and source_name(name) == name
+}
