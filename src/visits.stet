@@ -1,0 +1,116 @@
+// Stitches one visitor's views into visits, in whatever order they arrive.
+import server/store
+import ./source { Source }
+
+// A longer pause than this ends a visit.
+const max_pause = 30m
+
+pub data View { at: Moment, page: Text, source: Source }
+
+// The whole visit is credited to the source of its first view. `later_pages` has a page for each
+// of its other views, in no particular order.
+pub type Visit { pub readonly entry: View, pub readonly later_pages: List<Text>, last_at: Moment }
+  claim @entry.at <= @last_at
+
+pub Visit is store.Row
+pub Visit is Equal
+
+// One visitor's visits on one day, earliest first.
+pub type Trail { pub readonly visits: List<Visit> }
+  // A long pause lies between any two visits, so no moment belongs to both.
+  // allow(slow-guard): a day has room for only 50 visits.
+  claim every j in 0..@visits.size {
+    every i in 0..j { @visits[j].entry.at - @visits[i].last_at > 30m }
+  }
+
+pub Trail is store.Row
+pub Trail is Equal
+
+pub fn Trail.new() -> Trail {
+  claim result.visits.is_empty()
+
+  Trail { visits: [] }
+}
+
+pub fn Trail.view_count(self) -> Int { @visits.sum(visit => 1 + visit.later_pages.size) }
+
+pub fn Visit.is_bounce(self) -> Bool { @later_pages.is_empty() }
+
+spec fn views_in(visit: Visit) -> Int { 1 + visit.later_pages.size }
+
+spec fn count_near(visits: [Visit], time: Moment) -> Int {
+  visits.count(visit => is_near(visit, time))
+}
+
+spec fn count_far_bounces(visits: [Visit], time: Moment) -> Int {
+  visits.count(visit => views_in(visit) == 1 and not is_near(visit, time))
+}
+
+spec fn count_bounces(visits: [Visit]) -> Int { visits.count(visit => views_in(visit) == 1) }
+
+spec fn is_near(visit: Visit, time: Moment) -> Bool {
+  visit.entry.at - time <= 30m and time - visit.last_at <= 30m
+}
+
+// Makes one visit of this view and all the visits that are within a pause of it.
+pub fn Trail.add(edit self, take view: View) {
+  spec before = old @visits
+  spec when = (old view).at
+
+  // No view is lost or counted twice, and the new one is in a visit.
+  claim @visits.sum(views_in) == before.sum(views_in) + 1
+  claim any visit in @visits { visit.entry.at <= when <= visit.last_at }
+
+  // The visits near it become one, which is a bounce only if there were none.
+  claim @visits.size == before.size - count_near(before, when) + 1
+  claim count_bounces(@visits)
+    == count_far_bounces(before, when) + if count_near(before, when) == 0 { 1 } else { 0 }
+
+  time = view.at
+  at = @visits.find_where(visit => time - visit.last_at <= max_pause) else @visits.size
+  var joined = Visit { entry: view, later_pages: [], last_at: time }
+  while at < @visits.size and @visits[at].entry.at - time <= max_pause {
+    invariant at <= @visits.size <= before.size and joined.entry.at <= time <= joined.last_at
+    invariant every i in 0..at { joined.entry.at - @visits[i].last_at > 30m }
+    invariant every i in at..@visits.size { time - @visits[i].last_at <= 30m }
+    invariant every i in at..@visits.size {
+      joined.last_at == time or @visits[i].entry.at - joined.last_at > 30m
+    }
+
+    invariant @visits.sum(views_in) + views_in(joined) == before.sum(views_in) + 1
+    invariant @visits.size - count_near(@visits, time) == before.size - count_near(before, time)
+    invariant count_far_bounces(@visits, time) == count_far_bounces(before, time)
+    invariant (views_in(joined) == 1) == (@visits.size == before.size)
+
+    joined = join(@visits.remove(at), joined)
+  }
+
+  prove every visit in @visits { not is_near(visit, time) }
+  prove count_near(@visits, time) == 0
+  prove count_far_bounces(@visits, time) == count_bounces(@visits)
+  @visits.insert(at, joined)
+}
+
+fn join(take one: Visit, take other: Visit) -> Visit {
+  claim views_in(result) == views_in(old one) + views_in(old other)
+  claim result.entry == (old one).entry or result.entry == (old other).entry
+  claim result.entry.at == min((old one).entry.at, (old other).entry.at)
+  claim result.last_at == max((old one).last_at, (old other).last_at)
+
+  Visit { entry: mine, later_pages: my_pages, last_at: my_last } = take one
+  Visit { entry: theirs, later_pages: their_pages, last_at: their_last } = take other
+  (entry, later) = if comes_first(mine, theirs) { (mine, theirs) } else { (theirs, mine) }
+  var later_pages = my_pages
+  later_pages.append(their_pages)
+  later_pages.push(later.page)
+  Visit { entry, later_pages, last_at: max(my_last, their_last) }
+}
+
+// Logs often have only whole seconds, so ties are settled by the views themselves and never by
+// their arrival. `Channel` lists `internal` last, so a view from outside comes before one from
+// another of the site's pages.
+fn comes_first(one: View, other: View) -> Bool {
+  if one.at != other.at { return one.at < other.at }
+  (Int(one.source.channel), one.page[..], one.source.name[..])
+    <= (Int(other.source.channel), other.page[..], other.source.name[..])
+}
