@@ -13,3 +13,11 @@ pub fn viewer(state: State, caller: SignedIn<Text>, site_id: Str) -> Viewer {
   if site.owner != caller.id { fail error.not_found() }
   Viewer { site_id, site }
 }
+
+// Leave to manage a site.
+pub check Owner { pub site_id: Text }
+
+pub fn owner(state: State, caller: SignedIn<Text>, site_id: Str) -> Owner {
+  if viewer(state, caller, site_id).site.owner != caller.id { fail error.forbidden() }
+  Owner { site_id }
+}

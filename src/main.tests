@@ -3,11 +3,11 @@ import server/access_test { Customer }
 import server/request_search
 import server/scenarios { anonymous }
 import server/two_worlds
-import ./scenes { add_site, log_in, sign_up, with_server }
+import ./scenes { add_server, add_site, log_in, sign_up, with_server }
 
 fn set_up_customer(name: Str) -> Customer {
   (owner, spare) = (sign_up(name), log_in(name))
-  _ = add_site(owner, "{name}.example")
+  _ = add_server(owner, add_site(owner, "{name}.example"))
   Customer { people: [owner], leavers: [(spare, spare.new_request("POST", "/logout", ""))] }
 }
 

@@ -20,3 +20,9 @@ pub fn add_site(owner: TestClient, domain: Str = "example.com", time_zone: Str =
   body = json.object().put("domain", domain).put("time_zone", time_zone).finish()
   "/sites/{owner.post("/sites", body).text_at("id")}"
 }
+
+// Returns a client that signs in with a new key of the site at this path.
+pub fn add_server(owner: TestClient, site: Str) -> TestClient {
+  key = owner.post("{site}/keys", `{"label":"web"}`).text_at("key")
+  as_user("{owner.name}'s server").with_header("authorization", "Bearer {key}")
+}

@@ -1,4 +1,5 @@
 // The stored data, and the rules that every change to it has to follow.
+import server/api_keys
 import server/saved_state { Tx }
 import server/store
 import ./site { Site }
@@ -19,7 +20,10 @@ pub const database = saved_state.Database<State>.new()
 // Deletes a removed member's sites. The library calls it as that member.
 pub fn State.remove_member(edit self, edit tx: Tx, _member_id: Str) {
   State { sites: _ } = self  // A new table won't compile until it's listed here.
-  for id in @sites.all_with_key(it => it.owner, tx.user_id).keys() { @sites.remove(id) }
+  for id in @sites.all_with_key(it => it.owner, tx.user_id).keys() {
+    api_keys.revoke_team_keys(edit tx, id)
+    @sites.remove(id)
+  }
 }
 
 pub State is saved_state.Stored {
