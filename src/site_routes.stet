@@ -1,11 +1,13 @@
 // The routes that register and list sites.
+import arrays
 import codec
 import error
 import json { Json }
 import server/http { Created, Reply, Request, Response, SignedIn }
 import server/verbs { Verbs }
 import ./access
-import ./site { Domain, Site, bare_host, is_time_zone }
+import ./calendar { Calendar }
+import ./site { Domain, Site, bare_host }
 import ./state { database }
 
 pub fn add_routes(edit router: http.Router<Text>) {
@@ -26,14 +28,15 @@ fn create(caller: SignedIn<Text>, request: Request, new: NewSite) -> Response {
   domain = error.check_field("domain", Domain.of(bare_host(new.domain)), "must be like example.com")
   time_zone = error.check_field(
     "time_zone",
-    if is_time_zone(new.time_zone) { new.time_zone } else { none },
+    Calendar.of(new.time_zone).map(_ => copy new.time_zone),
     "must be like Europe/Berlin",
   )
 
   // An id from `tx.new_id()` would tell how many sites others have made.
   id = codec.hex(Random.bytes(16))
+  visitor_key = arrays.from_list<16, u8>(Random.bytes(16)) else panic("16 bytes were asked for")
   database.write(request, caller, (state, tx) => {
-    site = Site { owner: tx.user_id, domain, time_zone }
+    site = Site { owner: tx.user_id, domain, time_zone, visitor_key }
     state.sites.insert(id, site)
     Created(response_for(id, site)).respond()
   })

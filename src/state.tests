@@ -12,7 +12,7 @@ fn is_allowed(user_id: Str, make_edit: fn(edit State)) -> Bool {
 }
 
 fn put_site(edit state: State, id: Str, owner: Str) {
-  state.sites.put(id, Site { owner, domain: "example.com", time_zone: "UTC" })
+  state.sites.put(id, Site { owner, domain: "example.com", time_zone: "UTC", visitor_key: [0; 16] })
 }
 
 test "only its owner adds or removes a site, and nobody edits one" {
