@@ -12,11 +12,13 @@ import ./accounts
 import ./key_routes
 import ./site_routes
 import ./state { database }
+import ./view_routes
 
 fn add_routes(edit router: http.Router<Text>) {
   accounts.add_routes(edit router)
   site_routes.add_routes(edit router)
   key_routes.add_routes(edit router)
+  view_routes.add_routes(edit router)
   router.health("/healthz", () => true)
 }
 

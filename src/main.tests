@@ -3,12 +3,13 @@ import server/access_test { Customer }
 import server/request_search
 import server/scenarios { anonymous }
 import server/two_worlds
-import ./scenes { add_server, add_site, log_in, sign_up, with_server }
+import ./scenes { add_server, add_site, log_in, post_views, sign_up, view_of, with_server }
 
 fn set_up_customer(name: Str) -> Customer {
   (owner, spare) = (sign_up(name), log_in(name))
-  _ = add_server(owner, add_site(owner, "{name}.example"))
-  Customer { people: [owner], leavers: [(spare, spare.new_request("POST", "/logout", ""))] }
+  server = add_server(owner, add_site(owner, "{name}.example"))
+  _ = post_views(server, [view_of("a", "01T08:00", "/{name}", "https://{name}-friend.example")])
+  Customer { people: [owner, server], leavers: [(spare, spare.new_request("POST", "/logout", ""))] }
 }
 
 test "each route keeps customers apart" with scenarios {

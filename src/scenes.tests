@@ -1,7 +1,7 @@
 // Steps for the tests that run the real server on a simulated network, disk and clock. A scene
 // begins on 2027-03-01, just after 09:00 UTC.
 import json
-import server/scenarios { TestClient, anonymous, as_user }
+import server/scenarios { Reply, TestClient, anonymous, as_user }
 import ./main as server
 
 pub fn with_server(scene: fn()) { scenarios.run(server.main, scene) }
@@ -25,4 +25,18 @@ pub fn add_site(owner: TestClient, domain: Str = "example.com", time_zone: Str =
 pub fn add_server(owner: TestClient, site: Str) -> TestClient {
   key = owner.post("{site}/keys", `{"label":"web"}`).text_at("key")
   as_user("{owner.name}'s server").with_header("authorization", "Bearer {key}")
+}
+
+// A view's JSON. `at` is a time in March 2027, such as "01T08:30".
+pub fn view_of(visitor: Str, at: Str, url: Str = "/", referrer: Str = "") -> Text {
+  json.object()
+    .put("visitor", visitor)
+    .put("at", "2027-03-{at}:00Z")
+    .put("url", url)
+    .put("referrer", referrer)
+    .finish()
+}
+
+pub fn post_views(server: TestClient, views: [Text]) -> Reply {
+  server.post("/views", "\{\"views\":[{views.join(",")}]}")
 }

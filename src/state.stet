@@ -3,6 +3,7 @@ import server/api_keys
 import server/saved_state { Tx }
 import server/store
 import ./site { Site }
+import ./traffic { Traffic }
 
 const max_sites_per_owner = 100
 
@@ -12,14 +13,18 @@ pub SiteIndexes is store.Indexes<Text, Site> {
   fn add_keys(edit self, _id: Text, site: Site) { @owner.add(site.owner) }
 }
 
-pub type State { pub sites: store.Table<Text, Site, store.InMemory, SiteIndexes> = store.Table() }
+pub type State {
+  pub sites: store.Table<Text, Site, store.InMemory, SiteIndexes> = store.Table(),
+  pub traffic: Traffic = Traffic(),
+}
+
 pub State is store.Tables
 
 pub const database = saved_state.Database<State>.new()
 
 // Deletes a removed member's sites. The library calls it as that member.
 pub fn State.remove_member(edit self, edit tx: Tx, _member_id: Str) {
-  State { sites: _ } = self  // A new table won't compile until it's listed here.
+  State { sites: _, traffic: _ } = self  // A new table won't compile until it's listed here.
   for id in @sites.all_with_key(it => it.owner, tx.user_id).keys() {
     api_keys.revoke_team_keys(edit tx, id)
     @sites.remove(id)
@@ -30,7 +35,8 @@ pub State is saved_state.Stored {
   keeps_members = true
 
   fn rules(before: State, after: State, edit tx: Tx) {
-    State { sites } = after  // A new table won't compile until it's listed here.
+    State { sites, traffic } = after  // A new table won't compile until it's listed here.
+    traffic.guard_rules(before.traffic, edit tx)
 
     only_by_owner = sites.all_changes(before.sites, (_, old_site, new_site) => {
       match (old_site, new_site) {

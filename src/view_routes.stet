@@ -1,0 +1,60 @@
+// The route to which a site's servers post its page views.
+import json { Json }
+import server/http { Request, Response, SignedIn }
+import server/verbs { Verbs }
+import ./access
+import ./intake { Arrival, Refusal, SentView }
+import ./site { Site }
+import ./state { database }
+
+pub fn add_routes(edit router: http.Router<Text>) {
+  router.with(http.Options { caller_kinds: ["team_key"], max_body: 4 << 20 }, group => {
+    group.write("POST /views", post)
+  })
+}
+
+type SentViews = List<SentView> where 1 <= it.size <= 1_000
+data Batch is Json { views: SentViews }
+
+data Refused { index: Int, reason: Refusal }
+data Receipt is Json { accepted: Int, refused: List<Refused> }
+
+// The views that pass `intake.prepare`, each one's index in the batch, and those that don't.
+data Prepared { arrivals: List<Arrival> = [], indexes: List<Int> = [], refused: List<Refused> = [] }
+
+// A view that's refused doesn't hold back the others, which are saved together or not at all.
+fn post(caller: SignedIn<Text>, request: Request, batch: Batch) -> Response {
+  sender = access.sender(database.state(), database.members(), caller)
+  (site, now) = (copy sender.site, Clock.now())
+  prepared = request.compute(() => prepare(batch.views, site, now))
+  database.write(request, caller, (state, tx) => {
+    // The key may have been revoked, or the site deleted, while the views were prepared.
+    site_id = access.sender(state, tx.members, caller).site_id
+    outcomes = state.traffic.record(site_id, prepared.arrivals, tx.now)
+    var refused = prepared.refused
+    for at, outcome in outcomes {
+      if outcome is some(reason) {
+        refused.push(Refused { index: prepared.indexes[at], reason })
+      }
+    }
+
+    refused.sort_by(each => each.index)
+    http.json_of(200, Receipt { accepted: outcomes.count(outcome => outcome is none), refused })
+  })
+}
+
+fn prepare(views: [SentView], site: Site, now: Moment) -> Prepared {
+  calendar = site.calendar()
+  var prepared = Prepared {}
+  for index, sent in views {
+    arrival = intake.prepare(sent, site, calendar, now) catch reason {
+      prepared.refused.push(Refused { index, reason })
+      continue
+    }
+
+    prepared.arrivals.push(arrival)
+    prepared.indexes.push(index)
+  }
+
+  prepared
+}

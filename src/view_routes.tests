@@ -1,0 +1,62 @@
+import server/scenarios { anonymous, checkpoint, count_writes_containing, stored_rows }
+import ./scenes { add_server, add_site, post_views, sign_up, view_of, with_server }
+
+with scenarios
+
+test "each view of a batch is accepted or refused by itself" {
+  with_server(() => {
+    ann = sign_up("ann")
+    reply = post_views(add_server(ann, add_site(ann)), [
+      `{"visitor":"a","url":"/","at":"2027-02-27T23:59:59Z"}`,
+      `{"visitor":"a","url":"/","at":"2027-02-28T00:00:00Z"}`,
+      view_of("a", "01T08:00", "https://other.org/"),
+      `{"visitor":"a","url":"/"}`,
+      view_of("a", "01T10:00"),
+    ])
+
+    expect reply.int_at("accepted") == 2
+    expect reply.json_at("refused")
+      == `[{"index":0,"reason":"day_closed"},{"index":2,"reason":"other_site"},`
+        + `{"index":4,"reason":"in_the_future"}]`
+  })
+}
+
+test "a batch has 1 to 1,000 well-formed views" {
+  with_server(() => {
+    ann = sign_up("ann")
+    server = add_server(ann, add_site(ann))
+    one = view_of("a", "01T08:00")
+    for views in [[], List.filled(1_001, one), [one, `{"url":"/"}`]] {
+      expect post_views(server, views).status() == 400
+    }
+
+    expect stored_rows("traffic.trails").is_empty()
+    expect post_views(server, List.filled(1_000, one)).int_at("accepted") == 1_000
+    expect stored_rows("traffic.trails").size == 1
+    expect post_views(server, [one]).text_at("refused.0.reason") == "visitor_full"
+  })
+}
+
+test "only a key that hasn't been revoked posts views" {
+  with_server(() => {
+    ann = sign_up("ann")
+    site = add_site(ann)
+    server = add_server(ann, site)
+    _ = ann.delete("{site}/keys/{ann.get("{site}/keys").text_at("keys.0.id")}")
+    for client in [server, ann, anonymous()] {
+      expect post_views(client, [view_of("a", "01T08:00")]).status() == 401
+    }
+  })
+}
+
+test "a visitor's ID, a query and a referrer's path are never saved or logged" {
+  with_server(() => {
+    ann = sign_up("ann")
+    server = add_server(ann, add_site(ann)).with_header("idempotency-key", "k")
+    since = checkpoint()
+    sent = view_of("hush-id", "01T08:00", "/kept-page?hush", "https://other.org/hush")
+    expect post_views(server, [sent]).int_at("accepted") == 1
+    expect count_writes_containing("kept-page") > 0
+    expect count_writes_containing("hush") == 0 and since.places_reached("hush").is_empty()
+  })
+}
