@@ -36,6 +36,29 @@ pub fn Trail.view_count(self) -> Int { @visits.sum(visit => 1 + visit.later_page
 
 pub fn Visit.is_bounce(self) -> Bool { @later_pages.is_empty() }
 
+// What a view is to its visit: the only one, the first of several, or one of the others.
+pub type Part = bounce | entry | later
+
+pub data CountedView { page: Str, source: read Source, part: Part }
+
+// Lists each view as the figures count it, under the source of its visit.
+pub fn Trail.counted_views(self) -> List<CountedView> {
+  claim result.size == @visits.sum(views_in)
+  claim result.count(view => view.part != :later) == @visits.size
+  claim result.count(view => view.part == :bounce) == count_bounces(@visits)
+
+  var views = List<CountedView>()
+  for visit in @visits {
+    part: Part = if visit.is_bounce() { :bounce } else { :entry }
+    views.push(CountedView { page: visit.entry.page, source: visit.entry.source, part })
+    for page in visit.later_pages {
+      views.push(CountedView { page, source: visit.entry.source, part: :later })
+    }
+  }
+
+  views
+}
+
 spec fn views_in(visit: Visit) -> Int { 1 + visit.later_pages.size }
 
 spec fn count_near(visits: [Visit], time: Moment) -> Int {
