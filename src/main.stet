@@ -10,6 +10,7 @@ import server/members
 import server/saved_state
 import ./accounts
 import ./key_routes
+import ./report_routes
 import ./site_routes
 import ./state { database }
 import ./view_routes
@@ -19,6 +20,7 @@ fn add_routes(edit router: http.Router<Text>) {
   site_routes.add_routes(edit router)
   key_routes.add_routes(edit router)
   view_routes.add_routes(edit router)
+  report_routes.add_routes(edit router)
   router.health("/healthz", () => true)
 }
 

@@ -40,3 +40,19 @@ pub fn view_of(visitor: Str, at: Str, url: Str = "/", referrer: Str = "") -> Tex
 pub fn post_views(server: TestClient, views: [Text]) -> Reply {
   server.post("/views", "\{\"views\":[{views.join(",")}]}")
 }
+
+// Each row of a report as a line: its labels, and then its views, visits, bounces and visitors.
+pub fn rows_of(report: Reply) -> List<Text> {
+  json.parse(report.body).at("rows").items().map(row => {
+    labels = ["date", "page", "channel", "source"].filter_map(name => row.at(name).as_text())
+    "{labels.join(" ")} {numbers_of(row)}"
+  })
+}
+
+// A report's views, visits, bounces and visitors in all.
+pub fn total_of(report: Reply) -> Text { numbers_of(json.parse(report.body).at("total")) }
+
+fn numbers_of(figures: json.Node) -> Text {
+  counts = ["views", "visits", "bounces"].map(name => "{figures.at(name).int()}")
+  "{counts.join(" ")} ~{figures.at("unique_visitors").at("estimate").int()}"
+}

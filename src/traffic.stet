@@ -3,6 +3,7 @@ import time { Date }
 import server/saved_state { Tx }
 import server/store
 import ./intake { Arrival, Refusal }
+import ./report { Question, Report }
 import ./visits { Trail, View }
 
 // A view rewrites its visitor's whole trail, and a report reads every trail of an open day. These
@@ -64,6 +65,16 @@ fn admit(edit day: Day, edit trail: Trail, view: View, now: Moment, quotas: Quot
   day.views += 1
   trail.add(view)
   none
+}
+
+pub fn Traffic.report(self, site_id: Str, question: Question) -> Report {
+  var found = Report(question)
+  for row in @trails.all().from((site_id, question.from)).through((site_id, question.to)) {
+    (_, date, visitor) = row.key()
+    found.add_trail(date, visitor, row.value())
+  }
+
+  found
 }
 
 // The rules for a change from `before` to this.

@@ -1,5 +1,8 @@
-import server/scenarios { anonymous, checkpoint, count_writes_containing, stored_rows }
-import ./scenes { add_server, add_site, post_views, sign_up, view_of, with_server }
+import tasks
+import server/scenarios {
+  Reply, TestClient, anonymous, checkpoint, count_writes_containing, stored_rows,
+}
+import ./scenes { add_server, add_site, post_views, sign_up, total_of, view_of, with_server }
 
 with scenarios
 
@@ -58,5 +61,40 @@ test "a visitor's ID, a query and a referrer's path are never saved or logged" {
     expect post_views(server, [sent]).int_at("accepted") == 1
     expect count_writes_containing("kept-page") > 0
     expect count_writes_containing("hush") == 0 and since.places_reached("hush").is_empty()
+  })
+}
+
+const times: List<Text> = ["01T07:00", "01T07:50", "01T07:25"]
+
+test "views of one visitor that are posted at once make one visit" {
+  with_server(() => {
+    ann = sign_up("ann")
+    site = add_site(ann)
+    server = add_server(ann, site)
+    _ = simulate(only: [], () => tasks.map_index(3, i => post_views(server, [
+      view_of("a", times[i]),
+    ])))
+    expect total_of(ann.get("{site}/report")) == "3 1 0 ~1"
+  })
+}
+
+fn post_with_key(server: TestClient, i: Int) -> Reply {
+  post_views(server.with_header("idempotency-key", "batch-{i}"), [view_of("a", times[i], "/{i}")])
+}
+
+test "whatever fails, an accepted view is kept and a retry doesn't count it twice" {
+  with_server(() => {
+    ann = sign_up("ann")
+    site = add_site(ann)
+    server = add_server(ann, site)
+    replies = simulate(() => tasks.map_index(3, i => post_with_key(server, i)))
+    for i, reply in replies {
+      if reply.end is :status(200) {
+        expect ann.get("{site}/report?page=/{i}").int_at("total.views") == 1
+      }
+    }
+
+    for i in 0..3 { expect post_with_key(server, i).int_at("accepted") == 1 }
+    expect total_of(ann.get("{site}/report")) == "3 1 0 ~1"
   })
 }

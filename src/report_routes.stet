@@ -1,0 +1,75 @@
+// The route that reports a site's figures.
+import error
+import json { Json }
+import time { Date }
+import server/http { Request, SignedIn }
+import server/verbs { Verbs }
+import ./access
+import ./address
+import ./report { Grouping, Question, Row }
+import ./site { Site }
+import ./source { Channel, source_name }
+import ./state { database }
+import ./tally { Figures }
+
+const usual_days = 30
+
+pub fn add_routes(edit router: http.Router<Text>) {
+  router.read("GET /sites/:site_id/report", show)
+}
+
+type RowLimit = Int where 1 <= it <= 1_000
+
+data Wanted is http.Query {
+  from: Date?,
+  to: Date?,
+  page: Text?,
+  source: Text?,
+  channel: Channel?,
+  by: Grouping?,
+  offset: Size = 0,
+  limit: RowLimit = 100,
+}
+
+data ReportResponse is Json {
+  from: Date,
+  to: Date,
+  total: Figures,
+  row_count: Int,
+  rows: List<Row>,
+}
+
+fn show(caller: SignedIn<Text>, request: Request, site_id: Str, wanted: Wanted) -> ReportResponse {
+  now = Clock.now()
+  database.read(request, state => {
+    viewer = access.viewer(state, caller, site_id)
+    question = question_of(wanted, viewer.site, now)
+    found = state.traffic.report(viewer.site_id, question)
+    (rows, row_count) = found.rows(wanted.offset, wanted.limit)
+    ReportResponse {
+      from: question.from,
+      to: question.to,
+      total: found.total_figures(),
+      row_count,
+      rows,
+    }
+  })
+}
+
+// Filters are cleaned as views are, so any spelling of a page finds it.
+fn question_of(wanted: Wanted, site: Site, now: Moment) -> Question {
+  to = wanted.to else site.calendar().date_of(now)
+  from = error.check_field("from", wanted.from else to.plus_days(1 - usual_days), "is needed")
+  if from > to {
+    fail error.bad_request("The range ends before it begins.", code: "bad_range")
+  }
+
+  var question = Question { from, to, channel: wanted.channel, by: wanted.by }
+  question.source = wanted.source.map(name => source_name(name))
+  if wanted.page is some(written) {
+    page: Text? = address.page_of(written, site.domain) catch _ { none }
+    question.page = error.check_field("page", page, "must be a path or an address on this site")
+  }
+
+  question
+}

@@ -1,0 +1,98 @@
+import server/scenarios { TestClient }
+import ./scenes {
+  add_server, add_site, post_views, rows_of, sign_up, total_of, view_of, with_server,
+}
+
+with scenarios
+
+// Returns the path of the site's report.
+fn site_with_views(owner: TestClient) -> Text {
+  site = add_site(owner)
+  _ = post_views(add_server(owner, site), [
+    `{"visitor":"a","url":"/","at":"2027-02-28T12:00:00Z"}`,
+    view_of("a", "01T08:00", "/blog/", "https://www.google.de/"),
+    view_of("a", "01T08:05", "/pricing", "https://example.com/blog/"),
+    view_of("b", "01T08:00", "/blog?utm_source=News"),
+    view_of("c", "01T07:00", "/blog", "https://bing.com/"),
+    view_of("c", "01T07:10", "/pricing", "https://example.com/blog"),
+    view_of("c", "01T07:20", "/pricing", "https://example.com/pricing"),
+  ])
+
+  "{site}/report"
+}
+
+test "a report has rows by date, page, entry page, source or channel" {
+  with_server(() => {
+    ann = sign_up("ann")
+    path = site_with_views(ann)
+    expect total_of(ann.get(path)) == "7 4 2 ~3" and rows_of(ann.get(path)).is_empty()
+    expect rows_of(ann.get("{path}?by=date")) == ["2027-02-28 1 1 1 ~1", "2027-03-01 6 3 1 ~3"]
+    expect rows_of(ann.get("{path}?by=page"))
+      == ["/blog 3 3 1 ~3", "/pricing 3 0 0 ~2", "/ 1 1 1 ~1"]
+    expect rows_of(ann.get("{path}?by=entry_page")) == ["/blog 3 3 1 ~3", "/ 1 1 1 ~1"]
+    expect rows_of(ann.get("{path}?by=channel"))
+      == ["search 5 2 0 ~2", "campaign 1 1 1 ~1", "direct 1 1 1 ~1"]
+    some_sources = ann.get("{path}?by=source&offset=1&limit=2")
+    expect rows_of(some_sources) == ["search bing 3 1 0 ~1", "search google 2 1 0 ~1"]
+    expect some_sources.int_at("row_count") == 4 and total_of(some_sources) == "7 4 2 ~3"
+    expect rows_of(ann.get("{path}?by=source&offset=9")).is_empty()
+  })
+}
+
+test "filters narrow a report, alone or together" {
+  with_server(() => {
+    ann = sign_up("ann")
+    path = site_with_views(ann)
+    for (query, total) in [
+      ("from=2027-03-01", "6 3 1 ~3"),
+      ("to=2027-02-28", "1 1 1 ~1"),
+      ("from=0000-01-01&to=9999-12-31", "7 4 2 ~3"),
+      ("from=2027-01-01&to=2027-01-02", "0 0 0 ~0"),
+      ("page=https://www.example.com/blog/", "3 3 1 ~3"),
+      ("source=Google", "2 1 0 ~1"),
+      ("channel=search&page=/pricing", "3 0 0 ~2"),
+      ("channel=social&source=google", "0 0 0 ~0"),
+    ] {
+      expect total_of(ann.get("{path}?{query}")) == total
+    }
+
+    for query in [
+      "from=2027-03-02", "to=0000-01-01", "page=blog", "by=city", "limit=0", "offset=-1",
+    ] {
+      expect ann.get("{path}?{query}").status() == 400
+    }
+  })
+}
+
+test "a late view joins two visits, and the bounces are corrected" {
+  with_server(() => {
+    ann = sign_up("ann")
+    site = add_site(ann)
+    server = add_server(ann, site)
+    _ = post_views(server, [
+      view_of("a", "01T07:00", "/first", "https://google.com"),
+      view_of("a", "01T07:50", "/last", "https://t.co/x"),
+    ])
+
+    expect total_of(ann.get("{site}/report")) == "2 2 2 ~1"
+    _ = post_views(server, [view_of("a", "01T07:25", "/middle")])
+    expect rows_of(ann.get("{site}/report?by=source")) == ["search google 3 1 0 ~1"]
+    expect rows_of(ann.get("{site}/report?by=entry_page")) == ["/first 1 1 0 ~1"]
+  })
+}
+
+test "midnight ends a visit in the site's own time zone, and not in UTC" {
+  with_server(() => {
+    ann = sign_up("ann")
+    site = add_site(ann, time_zone: "America/New_York")
+    _ = post_views(add_server(ann, site), [
+      `{"visitor":"a","url":"/","at":"2027-02-28T23:55:00Z"}`,
+      view_of("a", "01T00:05"),
+      view_of("a", "01T04:55"),
+      view_of("a", "01T05:05"),
+    ])
+
+    expect rows_of(ann.get("{site}/report?by=date"))
+      == ["2027-02-28 3 2 1 ~1", "2027-03-01 1 1 1 ~1"]
+  })
+}
