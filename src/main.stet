@@ -6,14 +6,20 @@ import system
 import server/auth
 import server/config
 import server/http
+import server/jobs
 import server/members
 import server/saved_state
+import server/saved_state_disk
 import ./accounts
 import ./key_routes
 import ./report_routes
 import ./site_routes
-import ./state { database }
+import ./state { State, database }
+import ./traffic { DayKey }
 import ./view_routes
+
+// A server may send each of a day's million views by itself, under its own idempotency key.
+const store_options = saved_state.Options { max_idempotency_keys_per_caller: 2_000_000 }
 
 fn add_routes(edit router: http.Router<Text>) {
   accounts.add_routes(edit router)
@@ -21,7 +27,14 @@ fn add_routes(edit router: http.Router<Text>) {
   key_routes.add_routes(edit router)
   view_routes.add_routes(edit router)
   report_routes.add_routes(edit router)
+  router.background(
+    () => jobs.when_due(database, s => s.traffic.days.times(it => it.closing), close_day)
+  )
   router.health("/healthz", () => true)
+}
+
+fn close_day(edit state: State, edit _tx: saved_state.Tx, day: DayKey) {
+  state.traffic.close_some(day)
 }
 
 fn sign_in(request: http.SignInRequest) -> auth.SignIn<Text> {
@@ -38,7 +51,7 @@ pub fn main() {
 
   // Check the settings first, since opening the data may upgrade it, and that can't be undone.
   http_config.validate(host)
-  with saved_state.Store = database.open() {
+  with saved_state.Store = saved_state_disk.open(database, store_options) {
     // Up to four cores serve requests. They share what's provided above, and each has its own
     // copy of anything that's created inside this call.
     cores.each(config.core_count(port), _ => {

@@ -4,6 +4,7 @@ import json { Json }
 import time { Date }
 import ./source { Channel, Source }
 import ./tally { Figures, Tally }
+import ./totals { Detail, TotalKey }
 import ./visits { Trail }
 
 pub type Grouping = date | page | entry_page | source | channel
@@ -16,6 +17,14 @@ pub data Question {
   source: Text? = none,
   channel: Channel? = none,
   by: Grouping? = none,
+}
+
+// The least detail of a closed day that answers the question.
+pub fn Question.detail(self) -> Detail {
+  totals.detail_for(
+    needs_page: @page is not none or @by is some(:page | :entry_page),
+    needs_source: @source is not none or @channel is not none or @by is some(:source | :channel),
+  )
 }
 
 // What a row is about. It has just the fields that the grouping calls for.
@@ -42,23 +51,29 @@ pub fn Report.add_trail(edit self, date: Date, visitor: u64, trail: Trail) {
   }
 }
 
-fn Report.add(edit self, date: Date, page: Str, source: Source, add_to: fn(edit Tally)) {
+// `key` has to have the question's `detail`.
+pub fn Report.add_total(edit self, key: TotalKey, total: Tally) {
+  @add(key.1, totals.page_in(key), totals.source_in(key), tally => tally.merge(total))
+}
+
+// The page or the source is none only if the question doesn't ask about it.
+fn Report.add(edit self, date: Date, page: Str?, source: read Source?, add_to: fn(edit Tally)) {
   if not @question.keeps(page, source) { return }
   add_to(edit @total)
   label = match @question.by else return {
     :date => Label { date }
     :page | :entry_page => Label { page }
-    :source => Label { source: source.name, channel: source.channel }
-    :channel => Label { channel: source.channel }
+    :source => Label { source: source?.name, channel: source?.channel }
+    :channel => Label { channel: source?.channel }
   }
 
   add_to(edit @groups.get_or_insert_by(label, () => Tally()))
 }
 
-fn Question.keeps(self, page: Str, source: Source) -> Bool {
+fn Question.keeps(self, page: Str?, source: read Source?) -> Bool {
   (@page is none or @page == page)
-    and (@source is none or @source == source.name)
-    and (@channel is none or @channel == source.channel)
+    and (@source is none or @source == source?.name)
+    and (@channel is none or @channel == source?.channel)
 }
 
 pub fn Report.total_figures(self) -> Figures { @total.figures() }

@@ -34,6 +34,7 @@ data Wanted is http.Query {
 data ReportResponse is Json {
   from: Date,
   to: Date,
+  is_final: Bool,  // Every day in the range has closed.
   total: Figures,
   row_count: Int,
   rows: List<Row>,
@@ -46,9 +47,11 @@ fn show(caller: SignedIn<Text>, request: Request, site_id: Str, wanted: Wanted) 
     question = question_of(wanted, viewer.site, now)
     found = state.traffic.report(viewer.site_id, question)
     (rows, row_count) = found.rows(wanted.offset, wanted.limit)
+    is_past_closing = viewer.site.calendar().closes_at(question.to) is some(at) and at <= now
     ReportResponse {
       from: question.from,
       to: question.to,
+      is_final: is_past_closing and state.traffic.has_closed(viewer.site_id, question),
       total: found.total_figures(),
       row_count,
       rows,

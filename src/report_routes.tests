@@ -1,4 +1,5 @@
-import server/scenarios { TestClient }
+import server/scenarios { TestClient, becomes_true, move_clock, wait }
+import server/scenarios_disk { disk_store_rows }
 import ./scenes {
   add_server, add_site, post_views, rows_of, sign_up, total_of, view_of, with_server,
 }
@@ -94,5 +95,52 @@ test "midnight ends a visit in the site's own time zone, and not in UTC" {
 
     expect rows_of(ann.get("{site}/report?by=date"))
       == ["2027-02-28 3 2 1 ~1", "2027-03-01 1 1 1 ~1"]
+  })
+}
+
+test "a closed day keeps its figures and none of its visitors, whatever fails as it closes" {
+  with_server(() => {
+    ann = sign_up("ann")
+    path = "{site_with_views(ann)}?to=2027-03-01&by=page"
+    before = ann.get(path)
+    expect before.json_at("is_final") == "false" and disk_store_rows("traffic.trails").size == 4
+    simulate(() => {
+      move_clock(48h)
+      wait(3s)
+    })
+
+    expect becomes_true(2m, () => disk_store_rows("traffic.trails").is_empty())
+    after = ann.get(path)
+    expect after.json_at("is_final") == "true"
+    expect rows_of(after) == rows_of(before) and total_of(after) == "7 4 2 ~3"
+  })
+}
+
+test "visitors across closed and open days are a merged estimate, and not a sum" {
+  with_server(() => {
+    ann = sign_up("ann")
+    site = add_site(ann)
+    server = add_server(ann, site)
+
+    // Each day has 1,200 visitors, and half of them came the day before. That's 2,400 in all.
+    for day in 0..3 {
+      if day > 0 { move_clock(24h) }
+      for first in [day * 600, day * 600 + 600] {
+        views = List.filled_by(600, i => view_of("v{first + i}", "0{day + 1}T08:00"))
+        expect post_views(server, views).int_at("accepted") == 600
+      }
+    }
+
+    expect becomes_true(
+      1m,
+      () => ann.get("{site}/report?to=2027-03-01").json_at("is_final") == "true",
+    )
+    expect post_views(server, [view_of("late", "01T08:00")]).text_at("refused.0.reason")
+      == "day_closed"
+    report = ann.get("{site}/report")
+    expect report.int_at("total.visits") == 3_600 and report.json_at("is_final") == "false"
+
+    // This allows four standard errors.
+    expect 2_246 <= report.int_at("total.unique_visitors.estimate") <= 2_554
   })
 }

@@ -1,9 +1,14 @@
 // The stored traffic of every site. Only this module edits it.
+//
+// An open day is a trail of visits for each visitor. Closing it moves those into its totals, a few
+// at a time. A report adds up both, so it's the same before, during and after.
 import time { Date }
 import server/saved_state { Tx }
 import server/store
 import ./intake { Arrival, Refusal }
 import ./report { Question, Report }
+import ./tally { Tally }
+import ./totals { TotalKey }
 import ./visits { Trail, View }
 
 // A view rewrites its visitor's whole trail, and a report reads every trail of an open day. These
@@ -13,14 +18,29 @@ pub data Quotas { views_per_day: Int = 1_000_000, views_per_visitor: Int = 1_000
 pub type DayKey = (Text, Date)         // the site's id, and a date in its time zone
 pub type TrailKey = (Text, Date, u64)  // and a visitor's hash
 
-// A day on which a site had views.
-pub data Day { views: Size = 0, closes_at: Moment }
+// Other writers wait for a step of closing, so it ends once it has moved this many views.
+const usual_step_size = 1_000
 
-pub fn Day.is_open(self, now: Moment) -> Bool { now < @closes_at }
+// A day on which a site had views. `in_totals` of them have left its trails.
+pub data Day { views: Size = 0, closes_at: Moment, in_totals: Size = 0, closing_steps: Size = 0 }
+  where in_totals <= views
+
+// A day that has begun to close stays closed, even if the clock is set back.
+pub fn Day.is_open(self, now: Moment) -> Bool { @closing_steps == 0 and now < @closes_at }
+
+pub data DayIndexes { closing: store.Due }
+
+pub DayIndexes is store.Indexes<DayKey, Day> {
+  fn add_keys(edit self, _key: DayKey, day: Day) {
+    // A step has to change its row's time.
+    if day.in_totals < day.views { @closing.add(day.closes_at + 1ms * day.closing_steps) }
+  }
+}
 
 pub type Traffic {
-  pub readonly days: store.Table<DayKey, Day> = store.Table(),
-  pub readonly trails: store.Table<TrailKey, Trail> = store.Table(),
+  pub readonly days: store.Table<DayKey, Day, store.InMemory, DayIndexes> = store.Table(),
+  trails: store.Table<TrailKey, Trail> = store.Table(),
+  totals: store.Table<TotalKey, Tally, store.OnDisk> = store.Table(),
 }
 
 pub Traffic is store.Tables { may edit }
@@ -67,14 +87,58 @@ fn admit(edit day: Day, edit trail: Trail, view: View, now: Moment, quotas: Quot
   none
 }
 
+// Moves some of a day's trails into its totals. The day is due again if any are left.
+pub fn Traffic.close_some(edit self, key: DayKey, step_size: Int = usual_step_size) {
+  (site_id, date) = key
+  var added = Map<TotalKey, Tally>(), moved = List<TrailKey>(), views = 0
+  for row in @trails.all().under((site_id, date)) {
+    (trail_key, trail) = (row.key(), row.value())
+    totals.add_trail(edit added, site_id, date, trail_key.2, trail)
+    moved.push(trail_key)
+    views += trail.view_count()
+    if views >= step_size { break }
+  }
+
+  for trail_key in moved { @trails.remove(trail_key) }
+  for total_key, tally in added {
+    var total = @totals.get(total_key) else Tally()
+    total.merge(tally)
+    @totals.put(total_key, total)
+  }
+
+  day = @days.get(key) else panic("a day that's due is there")
+  @days.put(key, Day {
+    ..day,
+    in_totals: day.in_totals + views,
+    closing_steps: day.closing_steps + 1,
+  })
+}
+
 pub fn Traffic.report(self, site_id: Str, question: Question) -> Report {
+  detail = question.detail().name
   var found = Report(question)
-  for row in @trails.all().from((site_id, question.from)).through((site_id, question.to)) {
-    (_, date, visitor) = row.key()
-    found.add_trail(date, visitor, row.value())
+  for (_, date) in @days_in(site_id, question).keys() {
+    rows = match question.page {
+      some(page) => @totals.all().under((site_id, date, detail, page))
+      none => @totals.all().under((site_id, date, detail))
+    }
+
+    for row in rows { found.add_total(row.key(), row.value()) }
+    for row in @trails.all().under((site_id, date)) {
+      found.add_trail(date, row.key().2, row.value())
+    }
   }
 
   found
+}
+
+// Whether all the days in the question's range that have views have begun to close.
+pub fn Traffic.has_closed(self, site_id: Str, question: Question) -> Bool {
+  @days_in(site_id, question).values().all(day => day.closing_steps > 0)
+}
+
+fn Traffic.days_in(self, site_id: Str, question: Question) -> Map<DayKey, Day> {
+  @days.all().from((site_id, question.from)).through((site_id, question.to)).to_map()
 }
 
 // The rules for a change from `before` to this.
@@ -88,9 +152,26 @@ pub fn Traffic.guard_rules(self, before: Traffic, edit tx: Tx) {
   tx.guard_rule("a day gains views only while it's open, and never loses any", only_while_open)
 
   in_trails =
-    growth(@trails, before.trails, ((site, date, _)) => (site, date), trail => trail.view_count())
-  accepted = growth(@days, before.days, key => key, day => day.views)
-  tx.guard_rule("each of a day's views is in one of its visits", in_trails == accepted)
+    growth(@trails, before.trails, key => (key.0, key.1), (_, trail) => trail.view_count())
+  tx.guard_rule(
+    "each of a day's views is in one of its visits, or else in its totals",
+    in_trails == growth(@days, before.days, key => key, (_, day) => day.views - day.in_totals),
+  )
+
+  moved = growth(@days, before.days, key => key, (_, day) => day.in_totals)
+  in_totals = growth(
+    @totals,
+    before.totals,
+    key => (key.0, key.1),
+    (key, tally) => {
+      if totals.is_whole_day(key) { tally.views } else { 0 }
+    },
+  )
+
+  only_by_closing = in_totals == moved
+    and moved.all((_, views) => views > 0)
+    and @totals.all_changes(before.totals, (key, _, _) => moved.has((key.0, key.1)))
+  tx.guard_rule("a day's totals change only by taking views from its trails", only_by_closing)
 }
 
 // How much a change added to an amount, for each day on which it wasn't 0.
@@ -98,12 +179,12 @@ fn growth<K: store.SavedKey, V: Copy + Owned + Equal, In: store.Place<V>, By: st
   after: store.Table<K, V, In, By>,
   before: store.Table<K, V, In, By>,
   day_of: fn(K) -> DayKey,
-  amount: fn(V) -> Int,
+  amount: fn(K, V) -> Int,
 ) -> Map<DayKey, Int> {
   var grown = Map<DayKey, Int>()
   _ = after.all_changes(before, (key, old_row, new_row) => {
-    grown.get_or_insert(day_of(key), 0) += (new_row.map(amount) else 0)
-      - (old_row.map(amount) else 0)
+    grown.get_or_insert(day_of(key), 0) += (new_row.map(row => amount(key, row)) else 0)
+      - (old_row.map(row => amount(key, row)) else 0)
     true
   })
 

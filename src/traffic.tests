@@ -1,4 +1,6 @@
-import ./source { Source }
+import json
+import ./report { Grouping }
+import ./source { Channel, Source }
 
 const date = Date.from_day_number(0)
 const noon = Moment.epoch() + 12h
@@ -43,4 +45,73 @@ test "the rules refuse a view for a closed day, and one that's lost or in no vis
   expect broken_rule(noon, traffic => traffic.trails.remove(("s", date, 1))).contains("its visits")
   expect broken_rule(noon, traffic => _ = traffic.days.update(("s", date), day => day.views += 1))
     .contains("its visits")
+}
+
+test "the rules refuse totals that don't come from the day's trails" {
+  expect broken_rule(closing_time, traffic => traffic.close_some(("s", date))) == ""
+  for key in [("s", date, "whole_day", "", "", ""), ("s", date, "page", "/", "", "")] {
+    expect broken_rule(closing_time, traffic => {
+      var tally = Tally()
+      tally.count(2, :bounce)
+      traffic.totals.put(key, tally)
+    }).contains("totals change only")
+  }
+
+  expect broken_rule(closing_time, traffic => {
+    traffic.close_some(("s", date))
+    traffic.totals.remove(("s", date, "whole_day", "", "", ""))
+  }).contains("totals change only")
+}
+
+test "a day that has begun to close takes no view, even if the clock goes back" {
+  var traffic = Traffic()
+  _ = traffic.record("s", [arrival(1), arrival(2)], noon)
+  traffic.close_some(("s", date), step_size: 1)
+  expect traffic.trails.size() == 1
+  expect traffic.record("s", [arrival(2)], noon) == [:day_closed]
+}
+
+type Few = Int where 0 <= it <= 2
+type Slot = Int where 0 <= it <= 9
+data Drawn { day: Few, slot: Slot, visitor: Few, page: Few, is_search: Bool, name: Few }
+
+fn Drawn.arrival(self) -> Arrival {
+  at = noon + 24h * @day + 15m * @slot
+  source = Source { channel: if @is_search { :search } else { :social }, name: "n{@name}" }
+  view = View { at, page: "/{@page}", source }
+  Arrival { date: time.date(at), closes_at: at + 99h, visitor: u64(@visitor) << 60, view }
+}
+
+// Every grouping with every mix of filters, and the rows that each gives.
+fn all_answers(traffic: Traffic) -> List<Text> {
+  var answers = List<Text>()
+  for by in Grouping.all {
+    for filters in 0..8 {
+      var question = Question { from: date, to: Date.from_day_number(1), by }
+      if (filters & 1) != 0 { question.page = "/0" }
+      if (filters & 2) != 0 { question.source = "n0" }
+      if (filters & 4) != 0 { question.channel = :search }
+      found = traffic.report("s", question)
+      answers.push(json.encode(found.total_figures()) + json.encode(found.rows(0, 99).0))
+    }
+  }
+
+  answers
+}
+
+test "neither the order of views nor any step of closing changes a report" (drawn: List<Drawn>) {
+  arrivals = drawn.map(each => each.arrival())
+  var traffic = Traffic(), backward = Traffic()
+  expect traffic.record("s", arrivals, noon).all(outcome => outcome is none)
+  for one in reverse arrivals { _ = backward.record("s", [one], noon) }
+  _ = backward.record("s2", arrivals, noon)
+  answers = all_answers(traffic)
+  expect all_answers(backward) == answers
+
+  while traffic.trails.all().limit(1).keys() is [(site_id, day, _)] {
+    traffic.close_some((site_id, day), step_size: 1)
+    expect all_answers(traffic) == answers
+  }
+
+  expect traffic.days.all().values().all(day => day.in_totals == day.views)
 }

@@ -1,7 +1,6 @@
 import tasks
-import server/scenarios {
-  Reply, TestClient, anonymous, checkpoint, count_writes_containing, stored_rows,
-}
+import server/scenarios { Reply, TestClient, anonymous, checkpoint, count_writes_containing }
+import server/scenarios_disk { disk_store_rows }
 import ./scenes { add_server, add_site, post_views, sign_up, total_of, view_of, with_server }
 
 with scenarios
@@ -33,9 +32,9 @@ test "a batch has 1 to 1,000 well-formed views" {
       expect post_views(server, views).status() == 400
     }
 
-    expect stored_rows("traffic.trails").is_empty()
+    expect disk_store_rows("traffic.trails").is_empty()
     expect post_views(server, List.filled(1_000, one)).int_at("accepted") == 1_000
-    expect stored_rows("traffic.trails").size == 1
+    expect disk_store_rows("traffic.trails").size == 1
     expect post_views(server, [one]).text_at("refused.0.reason") == "visitor_full"
   })
 }
