@@ -11,6 +11,7 @@ import server/members
 import server/saved_state
 import server/saved_state_disk
 import ./accounts
+import ./guest_routes
 import ./key_routes
 import ./report_routes
 import ./site_routes
@@ -24,6 +25,7 @@ const store_options = saved_state.Options { max_idempotency_keys_per_caller: 2_0
 fn add_routes(edit router: http.Router<Text>) {
   accounts.add_routes(edit router)
   site_routes.add_routes(edit router)
+  guest_routes.add_routes(edit router)
   key_routes.add_routes(edit router)
   view_routes.add_routes(edit router)
   report_routes.add_routes(edit router)
@@ -47,7 +49,7 @@ pub fn main() {
   host = settings.host("HOST") else "127.0.0.1"
   port = settings.port("PORT") else 8080
 
-  http_config = http.Config { max_body: 65_536, logged_params: ["site_id", "key_id"] }
+  http_config = http.Config { max_body: 65_536, logged_params: ["site_id", "key_id", "member_id"] }
 
   // Check the settings first, since opening the data may upgrade it, and that can't be undone.
   http_config.validate(host)

@@ -5,10 +5,10 @@ import error
 import json { Json }
 import server/http { Created, Reply, Request, Response, SignedIn }
 import server/verbs { Verbs }
-import ./access
+import ./access { Role }
 import ./calendar { Calendar }
 import ./site { Domain, Site, bare_host }
-import ./state { database }
+import ./state { State, database }
 
 pub fn add_routes(edit router: http.Router<Text>) {
   router.write("POST /sites", create)
@@ -16,10 +16,16 @@ pub fn add_routes(edit router: http.Router<Text>) {
   router.read("GET /sites/:site_id", show)
 }
 
-data SiteResponse is Json { id: Text, domain: Text, time_zone: Text }
+data SiteResponse is Json { id: Text, domain: Text, time_zone: Text, role: Role }
 
-fn response_for(id: Str, site: Site) -> SiteResponse {
-  SiteResponse { id, domain: site.domain, time_zone: site.time_zone }
+fn response_for(state: State, caller: SignedIn<Text>, site_id: Str) -> SiteResponse {
+  viewer = access.viewer(state, caller, site_id)
+  SiteResponse {
+    id: site_id,
+    domain: viewer.site.domain,
+    time_zone: viewer.site.time_zone,
+    role: viewer.role,
+  }
 }
 
 data NewSite is Json { domain: Text, time_zone: Text = "UTC" }
@@ -38,7 +44,7 @@ fn create(caller: SignedIn<Text>, request: Request, new: NewSite) -> Response {
   database.write(request, caller, (state, tx) => {
     site = Site { owner: tx.user_id, domain, time_zone, visitor_key }
     state.sites.insert(id, site)
-    Created(response_for(id, site)).respond()
+    Created(response_for(state, caller, id)).respond()
   })
 }
 
@@ -46,11 +52,12 @@ data SitesResponse is Json { sites: List<SiteResponse> }
 
 fn list(caller: SignedIn<Text>, request: Request) -> SitesResponse {
   database.read(request, state => {
-    owned = state.sites.all_with_key(it => it.owner, caller.id).to_list()
-    SitesResponse { sites: owned.map(((id, site)) => response_for(id, site)) }
+    owned = state.sites.all_with_key(it => it.owner, caller.id).keys()
+    invited = state.guests.all_with_key(it => it.member, caller.id).keys().map(key => copy key.0)
+    SitesResponse { sites: (owned + invited).map(id => response_for(state, caller, id)) }
   })
 }
 
 fn show(caller: SignedIn<Text>, request: Request, site_id: Str) -> SiteResponse {
-  database.read(request, state => response_for(site_id, access.viewer(state, caller, site_id).site))
+  database.read(request, state => response_for(state, caller, site_id))
 }

@@ -6,6 +6,7 @@ import ./site { Site }
 import ./traffic { Traffic }
 
 const max_sites_per_owner = 100
+const max_guests_per_site = 100
 
 pub data SiteIndexes { owner: store.Index<Text> }
 
@@ -13,8 +14,17 @@ pub SiteIndexes is store.Indexes<Text, Site> {
   fn add_keys(edit self, _id: Text, site: Site) { @owner.add(site.owner) }
 }
 
+// A guest's key is the site's id and the member's.
+pub data Guest { invited_at: Moment }
+pub data GuestIndexes { member: store.Index<Text> }
+
+pub GuestIndexes is store.Indexes<(Text, Text), Guest> {
+  fn add_keys(edit self, key: (Text, Text), _guest: Guest) { @member.add(key.1) }
+}
+
 pub type State {
   pub sites: store.Table<Text, Site, store.InMemory, SiteIndexes> = store.Table(),
+  pub guests: store.Table<(Text, Text), Guest, store.InMemory, GuestIndexes> = store.Table(),
   pub traffic: Traffic = Traffic(),
 }
 
@@ -22,20 +32,25 @@ pub State is store.Tables
 
 pub const database = saved_state.Database<State>.new()
 
-// Deletes a removed member's sites. The library calls it as that member.
+// Deletes a removed member's sites, and their places as a guest. The library calls it as that
+// member.
 pub fn State.remove_member(edit self, edit tx: Tx, _member_id: Str) {
-  State { sites: _, traffic: _ } = self  // A new table won't compile until it's listed here.
+  // A new table won't compile until it's listed here.
+  State { sites: _, guests: _, traffic: _ } = self
   for id in @sites.all_with_key(it => it.owner, tx.user_id).keys() {
     api_keys.revoke_team_keys(edit tx, id)
     @sites.remove(id)
+    _ = @guests.remove_range(:under(id))
   }
+
+  _ = @guests.remove_range_by(it => it.member, :exactly(tx.user_id))
 }
 
 pub State is saved_state.Stored {
   keeps_members = true
 
   fn rules(before: State, after: State, edit tx: Tx) {
-    State { sites, traffic } = after  // A new table won't compile until it's listed here.
+    State { sites, guests, traffic } = after  // A new table won't compile until it's listed here.
     traffic.guard_rules(before.traffic, edit tx)
 
     only_by_owner = sites.all_changes(before.sites, (_, old_site, new_site) => {
@@ -50,6 +65,21 @@ pub State is saved_state.Stored {
       "a member has at most 100 sites",
       sites.count_by(it => it.owner, tx.user_id) <= max_sites_per_owner,
       message: "You have too many sites.",
+    )
+
+    only_invited = guests.all_changes(before.guests, ((site_id, member_id), _, guest) => {
+      before.sites.get(site_id)?.owner == tx.user_id or (guest is none and member_id == tx.user_id)
+    })
+
+    tx.guard_rule("only a site's owner changes its guests, though a guest may leave", only_invited)
+    few_enough = guests.all_changes(before.guests, ((site_id, _), _, _) => {
+      guests.count_under(site_id) <= max_guests_per_site
+    })
+
+    tx.guard_rule(
+      "a site has at most 100 guests",
+      few_enough,
+      message: "The site has too many guests.",
     )
   }
 }

@@ -1,10 +1,12 @@
 // These tests break each rule in `State.rules` on purpose. The routes never do, so nothing else
 // would notice if a rule were weakened or removed.
 
-// Returns whether the rules let `user_id` make this edit, when Ann has the site "s".
+// Returns whether the rules let `user_id` make this edit, when Ann has the site "s", with Cy as its
+// guest.
 fn is_allowed(user_id: Str, make_edit: fn(edit State)) -> Bool {
   var before = State {}
   put_site(edit before, "s", "ann")
+  put_guest(edit before, "s", "cy")
   var after = copy before, tx = saved_state.fake_tx(user_id, Moment.epoch())
   make_edit(edit after)
   saved_state.run_rules(before, after, edit tx)
@@ -13,6 +15,21 @@ fn is_allowed(user_id: Str, make_edit: fn(edit State)) -> Bool {
 
 fn put_site(edit state: State, id: Str, owner: Str) {
   state.sites.put(id, Site { owner, domain: "example.com", time_zone: "UTC", visitor_key: [0; 16] })
+}
+
+fn put_guest(edit state: State, site_id: Str, member_id: Str) {
+  state.guests.put((site_id, member_id), Guest { invited_at: Moment.epoch() })
+}
+
+test "only a site's owner changes its guests, though a guest may leave" {
+  user = each("ann", "bo", "cy", "")
+  expect is_allowed(user, state => put_guest(edit state, "s", "bo")) == (user == "ann")
+  expect is_allowed(user, state => state.guests.remove(("s", "cy"))) == (user is "ann" | "cy")
+}
+
+test "a site has at most 100 guests" {
+  expect is_allowed("ann", state => for i in 1..100 { put_guest(edit state, "s", "{i}") })
+  expect not is_allowed("ann", state => for i in 1..101 { put_guest(edit state, "s", "{i}") })
 }
 
 test "only its owner adds or removes a site, and nobody edits one" {
@@ -28,9 +45,13 @@ test "a member has at most 100 sites" {
   expect not is_allowed("ann", state => for i in 1..101 { put_site(edit state, "{i}", "ann") })
 }
 
-test "a removed member's sites are deleted, and nobody else's are" {
+test "a removed member's sites and invitations are deleted, and nobody else's are" {
   var state = State {}, tx = saved_state.fake_tx("ann", Moment.epoch())
   for owner in ["ann", "bo"] { put_site(edit state, owner, owner) }
+  for (site_id, guest) in [("ann", "bo"), ("bo", "ann"), ("bo", "cy")] {
+    put_guest(edit state, site_id, guest)
+  }
+
   state.remove_member(edit tx, "ann")
-  expect state.sites.all().keys() == ["bo"]
+  expect state.sites.all().keys() == ["bo"] and state.guests.all().keys() == [("bo", "cy")]
 }

@@ -1,0 +1,52 @@
+import server/scenarios
+import ./scenes { add_server, add_site, post_views, sign_up, total_of, view_of, with_server }
+
+with scenarios
+
+test "a guest sees one site's figures, manages nothing, and can be removed" {
+  with_server(() => {
+    (ann, bo, cy) = (sign_up("ann"), sign_up("bo"), sign_up("cy"))
+    (site, other_site) = (add_site(ann), add_site(ann, "other.example"))
+    _ = post_views(add_server(ann, site), [view_of("a", "01T08:00")])
+    expect bo.get("{site}/report").status() == 404
+    bo_id = ann.post("{site}/guests", `{"name":"bo"}`).text_at("id")
+    cy_id = ann.post("{site}/guests", `{"name":"cy"}`).text_at("id")
+
+    expect total_of(bo.get("{site}/report")) == "1 1 1 ~1"
+    expect bo.get("/sites").text_at("sites.0.role") == "guest"
+    expect ann.get(site).text_at("role") == "owner"
+    expect bo.get("{other_site}/report").status() == 404
+    for reply in [
+      bo.post("{site}/guests", `{"name":"cy"}`),
+      bo.get("{site}/guests"),
+      bo.delete("{site}/guests/{cy_id}"),
+      bo.post("{site}/keys", `{"label":"mine"}`),
+      bo.get("{site}/keys"),
+    ] {
+      expect reply.status() == 403
+    }
+
+    expect ann.delete("{site}/guests/{bo_id}").status() == 204
+    expect ann.delete("{site}/guests/{bo_id}").status() == 404
+    expect cy.delete("{site}/guests/{cy_id}").status() == 204
+    for former in [bo, cy] {
+      expect former.get("{site}/report").status() == 404
+      expect former.get("/sites").int_at("sites.size") == 0
+    }
+  })
+}
+
+test "an invitation is for one other member, and doesn't pass to whoever next takes their name" {
+  with_server(() => {
+    (ann, bo) = (sign_up("ann"), sign_up("bo"))
+    site = add_site(ann)
+    for (name, status) in [("nobody", 400), ("ann", 409), ("bo", 201), ("BO", 409)] {
+      expect ann.post("{site}/guests", "\{\"name\":\"{name}\"}").status() == status
+    }
+
+    expect ann.get("{site}/guests").text_at("guests.0.name") == "bo"
+    expect bo.delete("/me").status() == 204
+    expect ann.get("{site}/guests").int_at("guests.size") == 0
+    expect sign_up("bo").get(site).status() == 404
+  })
+}
