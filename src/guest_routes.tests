@@ -22,6 +22,7 @@ test "a guest sees one site's figures, manages nothing, and can be removed" {
       bo.delete("{site}/guests/{cy_id}"),
       bo.post("{site}/keys", `{"label":"mine"}`),
       bo.get("{site}/keys"),
+      bo.delete(site),
     ] {
       expect reply.status() == 403
     }

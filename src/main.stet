@@ -32,11 +32,18 @@ fn add_routes(edit router: http.Router<Text>) {
   router.background(
     () => jobs.when_due(database, s => s.traffic.days.times(it => it.closing), close_day)
   )
+  router.background(
+    () => jobs.when_due(database, s => s.traffic.discarded.times(it => it.purging), purge_site)
+  )
   router.health("/healthz", () => true)
 }
 
 fn close_day(edit state: State, edit _tx: saved_state.Tx, day: DayKey) {
   state.traffic.close_some(day)
+}
+
+fn purge_site(edit state: State, edit _tx: saved_state.Tx, site_id: Str) {
+  state.traffic.purge_some(site_id)
 }
 
 fn sign_in(request: http.SignInRequest) -> auth.SignIn<Text> {

@@ -1,4 +1,4 @@
-// The routes that register and list sites.
+// The routes that register, list and delete sites.
 import arrays
 import codec
 import error
@@ -14,6 +14,7 @@ pub fn add_routes(edit router: http.Router<Text>) {
   router.write("POST /sites", create)
   router.read("GET /sites", list)
   router.read("GET /sites/:site_id", show)
+  router.write("DELETE /sites/:site_id", delete)
 }
 
 data SiteResponse is Json { id: Text, domain: Text, time_zone: Text, role: Role }
@@ -60,4 +61,12 @@ fn list(caller: SignedIn<Text>, request: Request) -> SitesResponse {
 
 fn show(caller: SignedIn<Text>, request: Request, site_id: Str) -> SiteResponse {
   database.read(request, state => response_for(state, caller, site_id))
+}
+
+fn delete(caller: SignedIn<Text>, request: Request, site_id: Str) -> Response {
+  database.write(request, caller, (state, tx) => {
+    owner = access.owner(state, caller, site_id)
+    state.delete_site(edit tx, owner.site_id)
+    http.empty(204)
+  })
 }

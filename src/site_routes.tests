@@ -1,5 +1,6 @@
-import server/scenarios { kill, start }
-import ./scenes { add_site, sign_up, with_server }
+import server/scenarios { becomes_true, kill, move_clock, start }
+import server/scenarios_disk { disk_store_rows }
+import ./scenes { add_server, add_site, post_views, sign_up, total_of, view_of, with_server }
 
 with scenarios
 
@@ -22,5 +23,34 @@ test "a site needs a domain and a known time zone" {
     expect ann.post("/sites", `{"domain":"https://a.example/"}`).text_at("field") == "domain"
     expect ann.post("/sites", `{"domain":"a.example","time_zone":"Mars"}`).text_at("field")
       == "time_zone"
+  })
+}
+
+test "deleting a site or its owner removes its keys, guests and traffic, and no other site's" {
+  deletes_owner = each(false, true)
+  with_server(() => {
+    (ann, bo) = (sign_up("ann"), sign_up("bo"))
+    (site, kept) = (add_site(ann), add_site(bo))
+    server = add_server(ann, site)
+    _ = ann.post("{site}/guests", `{"name":"bo"}`)
+    for poster in [server, add_server(bo, kept)] {
+      _ = post_views(poster, [
+        view_of("a", "01T08:00"),
+        `{"visitor":"a","url":"/","at":"2027-02-28T12:00:00Z"}`,
+      ])
+    }
+
+    move_clock(24h)
+    expect becomes_true(1m, () => disk_store_rows("traffic.trails").size == 2)
+    tables = ["sites", "traffic.days", "traffic.trails", "traffic.totals"]
+    sizes = tables.map(table => disk_store_rows(table).size)
+    path = if deletes_owner { "/me" } else { site[..] }
+    expect ann.call("DELETE", path, `{"password":"ann password"}`).status() == 204
+
+    expect becomes_true(1m, () => tables.map(table => disk_store_rows(table).size * 2) == sizes)
+    expect becomes_true(1m, () => disk_store_rows("traffic.discarded").is_empty())
+    expect post_views(server, [view_of("a", "02T08:00")]).status() == 401
+    expect bo.get("{site}/report").status() == 404 and bo.get("/sites").int_at("sites.size") == 1
+    expect total_of(bo.get("{kept}/report")) == "2 2 2 ~1"
   })
 }

@@ -32,17 +32,19 @@ pub State is store.Tables
 
 pub const database = saved_state.Database<State>.new()
 
+pub fn State.delete_site(edit self, edit tx: Tx, id: Str) {
+  State { sites: _, guests: _, traffic: _ } = self  // A new table won't compile until it's listed.
+  api_keys.revoke_team_keys(edit tx, id)
+  @sites.remove(id)
+  _ = @guests.remove_range(:under(id))
+  @traffic.discard(id, tx.now)
+}
+
 // Deletes a removed member's sites, and their places as a guest. The library calls it as that
 // member.
 pub fn State.remove_member(edit self, edit tx: Tx, _member_id: Str) {
   // A new table won't compile until it's listed here.
-  State { sites: _, guests: _, traffic: _ } = self
-  for id in @sites.all_with_key(it => it.owner, tx.user_id).keys() {
-    api_keys.revoke_team_keys(edit tx, id)
-    @sites.remove(id)
-    _ = @guests.remove_range(:under(id))
-  }
-
+  for id in @sites.all_with_key(it => it.owner, tx.user_id).keys() { @delete_site(edit tx, id) }
   _ = @guests.remove_range_by(it => it.member, :exactly(tx.user_id))
 }
 
@@ -66,6 +68,12 @@ pub State is saved_state.Stored {
       sites.count_by(it => it.owner, tx.user_id) <= max_sites_per_owner,
       message: "You have too many sites.",
     )
+
+    goes_with_site = sites.all_changes(
+      before.sites,
+      (id, _, _) => sites.has(id) != traffic.discarded.has(id),
+    ) and traffic.discarded.all_changes(before.traffic.discarded, (id, _, _) => not sites.has(id))
+    tx.guard_rule("a site's traffic is discarded when it's deleted, and only then", goes_with_site)
 
     only_invited = guests.all_changes(before.guests, ((site_id, member_id), _, guest) => {
       before.sites.get(site_id)?.owner == tx.user_id or (guest is none and member_id == tx.user_id)

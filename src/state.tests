@@ -17,6 +17,16 @@ fn put_site(edit state: State, id: Str, owner: Str) {
   state.sites.put(id, Site { owner, domain: "example.com", time_zone: "UTC", visitor_key: [0; 16] })
 }
 
+fn delete(edit state: State) {
+  state.sites.remove("s")
+  state.traffic.discard("s", Moment.epoch())
+}
+
+test "a site's traffic is discarded when it's deleted, and only then" {
+  expect not is_allowed("ann", state => state.sites.remove("s"))
+  expect not is_allowed("ann", state => state.traffic.discard("s", Moment.epoch()))
+}
+
 fn put_guest(edit state: State, site_id: Str, member_id: Str) {
   state.guests.put((site_id, member_id), Guest { invited_at: Moment.epoch() })
 }
@@ -33,8 +43,8 @@ test "a site has at most 100 guests" {
 }
 
 test "only its owner adds or removes a site, and nobody edits one" {
-  expect is_allowed("ann", state => state.sites.remove("s"))
-  expect not is_allowed("bo", state => state.sites.remove("s"))
+  expect is_allowed("ann", state => delete(edit state))
+  expect not is_allowed("bo", state => delete(edit state))
   expect not is_allowed("bo", state => put_site(edit state, "t", "ann"))
   expect not is_allowed("bo", state => put_site(edit state, "s", "bo"))
   expect not is_allowed("ann", state => put_site(edit state, "s", "bo"))

@@ -18,7 +18,7 @@ pub data Quotas { views_per_day: Int = 1_000_000, views_per_visitor: Int = 1_000
 pub type DayKey = (Text, Date)         // the site's id, and a date in its time zone
 pub type TrailKey = (Text, Date, u64)  // and a visitor's hash
 
-// Other writers wait for a step of closing, so it ends once it has moved this many views.
+// Other writers wait for each step of closing or purging, so it ends after this many views or rows.
 const usual_step_size = 1_000
 
 // A day on which a site had views. `in_totals` of them have left its trails.
@@ -37,10 +37,22 @@ pub DayIndexes is store.Indexes<DayKey, Day> {
   }
 }
 
+// A deleted site whose traffic hasn't all been removed yet.
+pub data Discarded { next_step_at: Moment }
+pub data DiscardedIndexes { purging: store.Due }
+
+pub DiscardedIndexes is store.Indexes<Text, Discarded> {
+  fn add_keys(edit self, _site_id: Text, discarded: Discarded) {
+    @purging.add(discarded.next_step_at)
+  }
+}
+
 pub type Traffic {
   pub readonly days: store.Table<DayKey, Day, store.InMemory, DayIndexes> = store.Table(),
   trails: store.Table<TrailKey, Trail> = store.Table(),
   totals: store.Table<TotalKey, Tally, store.OnDisk> = store.Table(),
+  pub readonly discarded: store.Table<Text, Discarded, store.InMemory, DiscardedIndexes> =
+    store.Table(),
 }
 
 pub Traffic is store.Tables { may edit }
@@ -114,6 +126,25 @@ pub fn Traffic.close_some(edit self, key: DayKey, step_size: Int = usual_step_si
   })
 }
 
+// Has `purge_some` remove a deleted site's traffic, which may be too much for one change.
+pub fn Traffic.discard(edit self, site_id: Str, now: Moment) {
+  @discarded.insert(site_id, Discarded { next_step_at: now })
+}
+
+pub fn Traffic.purge_some(edit self, site_id: Str, step_size: Int = usual_step_size) {
+  Traffic { days: _, trails: _, totals: _, discarded: _ } = self  // List a new table here too.
+
+  // The days go first, so that none is left trying to close without its trails.
+  has_removed = not @days.remove_range(:under(site_id), step_size).is_empty()
+    or not @trails.remove_range(:under(site_id), step_size).is_empty()
+    or not @totals.remove_range(:under(site_id), step_size).is_empty()
+  if has_removed {
+    _ = @discarded.update(site_id, discarded => discarded.next_step_at += 1ms)
+  } else {
+    @discarded.remove(site_id)
+  }
+}
+
 pub fn Traffic.report(self, site_id: Str, question: Question) -> Report {
   detail = question.detail().name
   var found = Report(question)
@@ -141,9 +172,10 @@ fn Traffic.days_in(self, site_id: Str, question: Question) -> Map<DayKey, Day> {
   @days.all().from((site_id, question.from)).through((site_id, question.to)).to_map()
 }
 
-// The rules for a change from `before` to this.
+// The rules for a change from `before` to this. They leave out the sites that were discarded.
 pub fn Traffic.guard_rules(self, before: Traffic, edit tx: Tx) {
-  only_while_open = @days.all_changes(before.days, (_, old_day, new_day) => {
+  only_while_open = @days.all_changes(before.days, ((site_id, _), old_day, new_day) => {
+    if before.discarded.has(site_id) { return true }
     old_views = old_day?.views else 0
     new_day is some(day)
       and (day.views == old_views or (day.views > old_views and (old_day else day).is_open(tx.now)))
@@ -152,14 +184,15 @@ pub fn Traffic.guard_rules(self, before: Traffic, edit tx: Tx) {
   tx.guard_rule("a day gains views only while it's open, and never loses any", only_while_open)
 
   in_trails =
-    growth(@trails, before.trails, key => (key.0, key.1), (_, trail) => trail.view_count())
+    before.growth(@trails, before.trails, key => (key.0, key.1), (_, trail) => trail.view_count())
   tx.guard_rule(
     "each of a day's views is in one of its visits, or else in its totals",
-    in_trails == growth(@days, before.days, key => key, (_, day) => day.views - day.in_totals),
+    in_trails
+      == before.growth(@days, before.days, key => key, (_, day) => day.views - day.in_totals),
   )
 
-  moved = growth(@days, before.days, key => key, (_, day) => day.in_totals)
-  in_totals = growth(
+  moved = before.growth(@days, before.days, key => key, (_, day) => day.in_totals)
+  in_totals = before.growth(
     @totals,
     before.totals,
     key => (key.0, key.1),
@@ -170,12 +203,16 @@ pub fn Traffic.guard_rules(self, before: Traffic, edit tx: Tx) {
 
   only_by_closing = in_totals == moved
     and moved.all((_, views) => views > 0)
-    and @totals.all_changes(before.totals, (key, _, _) => moved.has((key.0, key.1)))
+    and @totals.all_changes(
+      before.totals,
+      (key, _, _) => moved.has((key.0, key.1)) or before.discarded.has(key.0),
+    )
   tx.guard_rule("a day's totals change only by taking views from its trails", only_by_closing)
 }
 
 // How much a change added to an amount, for each day on which it wasn't 0.
-fn growth<K: store.SavedKey, V: Copy + Owned + Equal, In: store.Place<V>, By: store.Indexes<K, V>>(
+fn Traffic.growth<K: store.SavedKey, V: Copy + Owned + Equal, In: store.Place<V>, By: store.Indexes<K, V>>(
+  self,
   after: store.Table<K, V, In, By>,
   before: store.Table<K, V, In, By>,
   day_of: fn(K) -> DayKey,
@@ -188,6 +225,6 @@ fn growth<K: store.SavedKey, V: Copy + Owned + Equal, In: store.Place<V>, By: st
     true
   })
 
-  grown.retain((_, change) => change != 0)
+  grown.retain(((site_id, _), change) => change != 0 and not @discarded.has(site_id))
   grown
 }
