@@ -4,8 +4,9 @@ import json { Json }
 import time { Date }
 import ./source { Channel, Source }
 import ./tally { Figures, Tally }
-import ./totals { Detail, TotalKey }
-import ./visits { Trail }
+import ./totals { Detail }
+import ./traffic { Traffic }
+import ./visits { Part }
 
 pub type Grouping = date | page | entry_page | source | channel
 
@@ -20,7 +21,7 @@ pub data Question {
 }
 
 // The least detail of a closed day that answers the question.
-pub fn Question.detail(self) -> Detail {
+fn Question.detail(self) -> Detail {
   totals.detail_for(
     needs_page: @page is not none or @by is some(:page | :entry_page),
     needs_source: @source is not none or @channel is not none or @by is some(:source | :channel),
@@ -37,77 +38,124 @@ data Label is Json {
 
 pub data Row is Json { label: Flat<Label>, figures: Flat<Figures> }
 
-pub type Report {
-  pub readonly question: Question,
-  total: Tally = Tally(),
-  groups: Map<Label, Tally> = Map(),
-}
+// `row_count` is how many rows there are in all, of which `rows` has those that were asked for.
+pub data Report is Json { total: Figures, row_count: Int, rows: List<Row> }
 
-pub fn Report.new(take question: Question) -> Report { Report { question } }
+// This reads the traffic twice, first to choose the rows and then to fill them in, since a sketch
+// for every page of a large site wouldn't fit in memory.
+pub fn answer(
+  traffic: Traffic,
+  site_id: Str,
+  question: Question,
+  offset: Size,
+  limit: Size,
+) -> Report {
+  ranked = ranked_labels(traffic, site_id, question)
+  shown = ranked[min(offset, ranked.size)..].first_items(limit)
+  var total = Tally(), rows = Map.of(shown, ((label, _)) => (label, Tally()))
+  each_piece(traffic, site_id, question, piece => {
+    piece.add_to(edit total)
+    if question.by is some(by) and edit rows.get(piece.label(by)) is some(row) {
+      piece.add_to(edit row)
+    }
+  })
 
-pub fn Report.add_trail(edit self, date: Date, visitor: u64, trail: Trail) {
-  for view in trail.counted_views() {
-    @add(date, view.page, view.source, tally => tally.count(visitor, view.part))
+  Report {
+    total: total.figures(),
+    row_count: ranked.size,
+    rows: rows.map((label, tally) => Row { label: Flat(label), figures: Flat(tally.figures()) }),
   }
 }
 
-// `key` has to have the question's `detail`.
-pub fn Report.add_total(edit self, key: TotalKey, total: Tally) {
-  @add(key.1, totals.page_in(key), totals.source_in(key), tally => tally.merge(total))
-}
-
-// The page or the source is none only if the question doesn't ask about it.
-fn Report.add(edit self, date: Date, page: Str?, source: read Source?, add_to: fn(edit Tally)) {
-  if not @question.keeps(page, source) { return }
-  add_to(edit @total)
-  label = match @question.by else return {
-    :date => Label { date }
-    :page | :entry_page => Label { page }
-    :source => Label { source: source?.name, channel: source?.channel }
-    :channel => Label { channel: source?.channel }
-  }
-
-  add_to(edit @groups.get_or_insert_by(label, () => Tally()))
-}
-
-fn Question.keeps(self, page: Str?, source: read Source?) -> Bool {
-  (@page is none or @page == page)
-    and (@source is none or @source == source?.name)
-    and (@channel is none or @channel == source?.channel)
-}
-
-pub fn Report.total_figures(self) -> Figures { @total.figures() }
-
-// Returns some of the rows, and how many there are in all. Dates are in order, and other rows are
+// Every row's label, with the number that it's ranked by. Dates are in order, and other rows are
 // busiest first.
-pub fn Report.rows(self, offset: Size, limit: Size) -> (List<Row>, Int) {
-  by = @question.by else return ([], 0)
-  var ranked = List<Ranked>()
-  for label, tally in @groups {
-    if by is :entry_page and tally.visits == 0 { continue }
-    busyness = match by {
+fn ranked_labels(traffic: Traffic, site_id: Str, question: Question) -> List<(Label, Int)> {
+  by = question.by else return []
+  var weights = Map<Label, Int>()
+  each_piece(traffic, site_id, question, piece => {
+    weight = match by {
       :date => 0
-      :page => tally.views
-      :entry_page | :source | :channel => tally.visits
+      :page => piece.views()
+      :entry_page | :source | :channel => piece.visits()
     }
 
-    ranked.push(Ranked { label, tally, busyness })
-  }
+    if weight > 0 or by is not :entry_page { weights.get_or_insert(piece.label(by), 0) += weight }
+  })
 
+  var ranked = weights.map((label, weight) => (label, weight))
   ranked.sort_by(
-    row => (
-      -row.busyness,
-      row.label.date?.day_number() else 0,
-      row.label.page else row.label.source else "",
-      row.label.channel?.name else "",
+    ((label, weight)) => (
+      -weight,
+      label.date?.day_number() else 0,
+      label.page else label.source else "",
+      label.channel?.name else "",
     )
   )
 
-  shown = ranked[min(offset, ranked.size)..].first_items(limit)
-  (
-    shown.map(row => Row { label: Flat(row.label), figures: Flat(row.tally.figures()) }),
-    ranked.size,
-  )
+  ranked
 }
 
-data Ranked { label: read Label, tally: read Tally, busyness: Int }
+// One view from a trail, or one of a day's totals. The page or the source is none only if the
+// question doesn't ask about it.
+data Piece { date: Date, page: Str?, source: read Source?, amount: Amount }
+type Amount = view(visitor: u64, part: Part) | total(read Tally)
+
+fn each_piece(traffic: Traffic, site_id: Str, question: Question, take_in: fn(Piece)) {
+  for (_, date), _ in traffic.days_between(site_id, question.from, question.to) {
+    traffic.each_total(site_id, date, question.detail(), question.page, (key, tally) => {
+      source = totals.source_in(key)
+      piece = Piece { date, page: totals.page_in(key), source, amount: :total(tally) }
+      if question.keeps(piece) { take_in(piece) }
+    })
+
+    traffic.each_trail(site_id, date, (visitor, trail) => {
+      for view in trail.counted_views() {
+        piece = Piece {
+          date,
+          page: view.page,
+          source: view.source,
+          amount: :view(visitor, view.part),
+        }
+
+        if question.keeps(piece) { take_in(piece) }
+      }
+    })
+  }
+}
+
+fn Question.keeps(self, piece: Piece) -> Bool {
+  (@page is none or @page == piece.page)
+    and (@source is none or @source == piece.source?.name)
+    and (@channel is none or @channel == piece.source?.channel)
+}
+
+fn Piece.label(self, by: Grouping) -> Label {
+  match by {
+    :date => Label { date: @date }
+    :page | :entry_page => Label { page: @page }
+    :source => Label { source: @source?.name, channel: @source?.channel }
+    :channel => Label { channel: @source?.channel }
+  }
+}
+
+fn Piece.views(self) -> Int {
+  match @amount {
+    :view(_, _) => 1
+    :total(tally) => tally.views
+  }
+}
+
+fn Piece.visits(self) -> Int {
+  match @amount {
+    :view(_, :later) => 0
+    :view(_, :bounce | :entry) => 1
+    :total(tally) => tally.visits
+  }
+}
+
+fn Piece.add_to(self, edit sum: Tally) {
+  match @amount {
+    :view(visitor, part) => sum.count(visitor, part)
+    :total(tally) => sum.merge(tally)
+  }
+}

@@ -1,21 +1,24 @@
 // The route that reports a site's figures.
 import error
+import format { Flat }
 import json { Json }
 import time { Date }
 import server/http { Request, SignedIn }
 import server/verbs { Verbs }
 import ./access
 import ./address
-import ./report { Grouping, Question, Row }
+import ./report { Grouping, Question, Report }
 import ./site { Site }
 import ./source { Channel, source_name }
 import ./state { database }
-import ./tally { Figures }
 
 const usual_days = 30
 
 pub fn add_routes(edit router: http.Router<Text>) {
-  router.read("GET /sites/:site_id/report", show)
+  // A day may have a million different pages to rank.
+  router.with(http.Options { memory: 1 << 30, time_limit: 60s }, group => {
+    group.read("GET /sites/:site_id/report", show)
+  })
 }
 
 type RowLimit = Int where 1 <= it <= 1_000
@@ -35,9 +38,7 @@ data ReportResponse is Json {
   from: Date,
   to: Date,
   is_final: Bool,  // Every day in the range has closed.
-  total: Figures,
-  row_count: Int,
-  rows: List<Row>,
+  report: Flat<Report>,
 }
 
 fn show(caller: SignedIn<Text>, request: Request, site_id: Str, wanted: Wanted) -> ReportResponse {
@@ -45,17 +46,13 @@ fn show(caller: SignedIn<Text>, request: Request, site_id: Str, wanted: Wanted) 
   database.read(request, state => {
     viewer = access.viewer(state, caller, site_id)
     question = question_of(wanted, viewer.site, now)
-    found = state.traffic.report(viewer.site_id, question)
-    (rows, row_count) = found.rows(wanted.offset, wanted.limit)
-    is_past_closing = viewer.site.calendar().closes_at(question.to) is some(at) and at <= now
-    ReportResponse {
-      from: question.from,
-      to: question.to,
-      is_final: is_past_closing and state.traffic.has_closed(viewer.site_id, question),
-      total: found.total_figures(),
-      row_count,
-      rows,
-    }
+    Question { from, to, .. } = question
+    is_final = viewer.site.calendar().closes_at(to) is some(at)
+      and at <= now
+      and state.traffic.days_between(viewer.site_id, from, to)
+        .all((_, day) => day.closing_steps > 0)
+    found = report.answer(state.traffic, viewer.site_id, question, wanted.offset, wanted.limit)
+    ReportResponse { from, to, is_final, report: Flat(found) }
   })
 }
 

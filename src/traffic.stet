@@ -6,9 +6,8 @@ import time { Date }
 import server/saved_state { Tx }
 import server/store
 import ./intake { Arrival, Refusal }
-import ./report { Question, Report }
 import ./tally { Tally }
-import ./totals { TotalKey }
+import ./totals { Detail, TotalKey }
 import ./visits { Trail, View }
 
 // A view rewrites its visitor's whole trail, and a report reads every trail of an open day. These
@@ -145,31 +144,30 @@ pub fn Traffic.purge_some(edit self, site_id: Str, step_size: Int = usual_step_s
   }
 }
 
-pub fn Traffic.report(self, site_id: Str, question: Question) -> Report {
-  detail = question.detail().name
-  var found = Report(question)
-  for (_, date) in @days_in(site_id, question).keys() {
-    rows = match question.page {
-      some(page) => @totals.all().under((site_id, date, detail, page))
-      none => @totals.all().under((site_id, date, detail))
-    }
+// The days that had views, with both dates included.
+pub fn Traffic.days_between(self, site_id: Str, from: Date, to: Date) -> Map<DayKey, Day> {
+  @days.all().from((site_id, from)).through((site_id, to)).to_map()
+}
 
-    for row in rows { found.add_total(row.key(), row.value()) }
-    for row in @trails.all().under((site_id, date)) {
-      found.add_trail(date, row.key().2, row.value())
-    }
+pub fn Traffic.each_trail(self, site_id: Str, date: Date, take_in: fn(u64, Trail)) {
+  for row in @trails.all().under((site_id, date)) { take_in(row.key().2, row.value()) }
+}
+
+// Reads a day's totals at one level of detail, for one page or for all.
+pub fn Traffic.each_total(
+  self,
+  site_id: Str,
+  date: Date,
+  detail: Detail,
+  page: Str?,
+  take_in: fn(TotalKey, Tally),
+) {
+  rows = match page {
+    some(name) => @totals.all().under((site_id, date, detail.name, name))
+    none => @totals.all().under((site_id, date, detail.name))
   }
 
-  found
-}
-
-// Whether all the days in the question's range that have views have begun to close.
-pub fn Traffic.has_closed(self, site_id: Str, question: Question) -> Bool {
-  @days_in(site_id, question).values().all(day => day.closing_steps > 0)
-}
-
-fn Traffic.days_in(self, site_id: Str, question: Question) -> Map<DayKey, Day> {
-  @days.all().from((site_id, question.from)).through((site_id, question.to)).to_map()
+  for row in rows { take_in(row.key(), row.value()) }
 }
 
 // The rules for a change from `before` to this. They leave out the sites that were discarded.

@@ -1,5 +1,5 @@
 import json
-import ./report { Grouping }
+import ./report { Grouping, Question }
 import ./source { Channel, Source }
 
 const date = Date.from_day_number(0)
@@ -91,8 +91,7 @@ fn all_answers(traffic: Traffic) -> List<Text> {
       if (filters & 1) != 0 { question.page = "/0" }
       if (filters & 2) != 0 { question.source = "n0" }
       if (filters & 4) != 0 { question.channel = :search }
-      found = traffic.report("s", question)
-      answers.push(json.encode(found.total_figures()) + json.encode(found.rows(0, 99).0))
+      answers.push(json.encode(report.answer(traffic, "s", question, offset: 0, limit: 99)))
     }
   }
 
