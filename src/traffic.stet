@@ -90,6 +90,13 @@ pub fn Traffic.record(
 }
 
 fn admit(edit day: Day, edit trail: Trail, view: View, now: Moment, quotas: Quotas) -> Refusal? {
+  // A view that's accepted is counted once, and one that's refused changes nothing.
+  spec added = if result is none { 1 } else { 0 }
+  claim day.views == (old day).views + added
+  claim trail.view_count() == (old trail).view_count() + added
+  claim if result is not none { day == old day and identical(trail, old trail) }
+  claim if now >= (old day).closes_at or (old day).closing_steps > 0 { result is not none }
+
   if not day.is_open(now) { return :day_closed }
   if day.views >= quotas.views_per_day { return :day_full }
   if trail.view_count() >= quotas.views_per_visitor { return :visitor_full }
