@@ -1,4 +1,4 @@
-import server/scenarios { becomes_true, kill, move_clock, start }
+import server/scenarios { becomes_true, count_files_containing, kill, move_clock, start, wait }
 import server/scenarios_disk { disk_store_rows }
 import ./scenes { add_server, add_site, post_views, sign_up, total_of, view_of, with_server }
 
@@ -52,5 +52,23 @@ test "deleting a site or its owner removes its keys, guests and traffic, and no 
     expect post_views(server, [view_of("a", "02T08:00")]).status() == 401
     expect bo.get("{site}/report").status() == 404 and bo.get("/sites").int_at("sites.size") == 1
     expect total_of(bo.get("{kept}/report")) == "2 2 2 ~1"
+  })
+}
+
+test "what was removed is erased from the files within a day" {
+  has_closed = each(false, true)
+  with_server(() => {
+    ann = sign_up("ann")
+    site = add_site(ann)
+    _ = post_views(add_server(ann, site), [view_of("a", "01T08:00", "/erase-me")])
+    if has_closed {
+      wait(48h)
+      expect disk_store_rows("traffic.trails").is_empty()
+    }
+
+    expect count_files_containing("erase-me") > 0
+    expect ann.delete(site).status() == 204
+    wait(24h)
+    expect count_files_containing("erase-me") == 0
   })
 }
