@@ -95,7 +95,12 @@ fn admit(edit day: Day, edit trail: Trail, view: View, now: Moment, quotas: Quot
   claim day.views == (old day).views + added
   claim trail.view_count() == (old trail).view_count() + added
   claim if result is not none { day == old day and identical(trail, old trail) }
-  claim if now >= (old day).closes_at or (old day).closing_steps > 0 { result is not none }
+
+  // It's accepted exactly when its day is open and has room for it.
+  spec is_open = now < (old day).closes_at and (old day).closing_steps == 0
+  spec has_room =
+    (old day).views < quotas.views_per_day and (old trail).view_count() < quotas.views_per_visitor
+  claim (result is none) == (is_open and has_room)
 
   if not day.is_open(now) { return :day_closed }
   if day.views >= quotas.views_per_day { return :day_full }
