@@ -20,3 +20,30 @@
    estimate.
 6. Only I and the guests I've invited can see my site's figures. Only my servers can add to them, and
    only I can manage the site.
+
+## Other rules
+- A site's domain and time zone can't be changed. Nobody checks that its owner controls the domain.
+- A page is its path, without a query, a fragment, `;` parameters, dot segments or extra slashes, and
+  with one spelling of its escapes. Its case is kept.
+- The scheme, the port and `www.` make no difference to a page. One on a subdomain is named by its
+  whole address, as in `https://blog.example.com/post`, and one on any other host is refused.
+- A host has to be in ASCII, so send an international name in its `xn--` form.
+- `utm_source` makes a view a campaign's, whatever its referrer. It's kept in lower case, up to 253
+  bytes. Otherwise a source is a known site's name or the referrer's host, or else `(direct)`,
+  `(internal)` or, if the referrer can't be read, `(unknown)`.
+- A visit that goes on after a long pause or midnight is a new one, usually from `(internal)`.
+- A visit's entry is its earliest view. In a tie, the channel that README.md lists first wins, and
+  then the page and the source's name, in the order of their bytes.
+- Two identical views are two views. Only an idempotency key marks a repeat.
+- A view may be dated up to 5 minutes ahead of the server's clock.
+- A visitor's ID has 1 to 256 bytes, and a cleaned page up to 2,048.
+- A member has at most 100 sites. A site has at most 100 guests, 100 keys and 1,000,000 views a day,
+  and 1,000 a day from one visitor.
+- An open day keeps a hash of each ID, under a secret of the site's. The store's files can hold what
+  was removed for a day longer, as a day closes or a site is deleted. Backups aren't erased.
+- Rows by page are ranked by views, and the others by visits, except that dates are in order. A day
+  with no matching views has no row. `bounce_rate` is null where there were no visits.
+- A report that would take over a minute or 1 GiB is refused, so ask for fewer days.
+- An invitation takes effect at once, and lasts until the guest is removed or leaves. An owner can
+  tell from it whether a name is a member's.
+- A stranger gets 404 for a site, and a guest gets 403 for what only the owner may do.
