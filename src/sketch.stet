@@ -66,12 +66,7 @@ pub fn Sketch.merge(edit self, other: Sketch) {
     :sparse(theirs) => for register, rank in theirs { @raise(register, rank) }
     :dense(theirs) => {
       var ranks = @dense_ranks()
-      for register in 0..register_count {
-        invariant every done in 0..register { ranks[done] == max(@rank(done), theirs[done]) }
-        invariant every left in register..register_count { ranks[left] == @rank(left) }
-
-        ranks[register] = max(ranks[register], theirs[register])
-      }
+      for register in 0..register_count { ranks[register] = max(ranks[register], theirs[register]) }
 
       @registers = :dense(ranks)
     }

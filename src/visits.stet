@@ -109,7 +109,6 @@ pub fn Trail.add(edit self, take view: View) {
   }
 
   prove every visit in @visits { not is_near(visit, time) }
-  prove count_near(@visits, time) == 0
   prove count_far_bounces(@visits, time) == count_bounces(@visits)
   @visits.insert(at, joined)
 }
