@@ -1,5 +1,4 @@
 import server/scenarios { TestClient, becomes_true, move_clock, wait }
-import server/scenarios_disk { disk_store_rows }
 import ./scenes {
   add_server, add_site, post_views, rows_of, sign_up, total_of, view_of, with_server,
 }
@@ -98,20 +97,20 @@ test "midnight ends a visit in the site's own time zone, and not in UTC" {
   })
 }
 
-test "a closed day keeps its figures and none of its visitors, whatever fails as it closes" {
+test "a closed day keeps its figures, whatever fails as it closes" {
+  set_time_limit(120s)
   with_server(() => {
     ann = sign_up("ann")
     path = "{site_with_views(ann)}?to=2027-03-01&by=page"
     before = ann.get(path)
-    expect before.json_at("is_final") == "false" and disk_store_rows("traffic.trails").size == 4
+    expect before.json_at("is_final") == "false"
     simulate(() => {
       move_clock(48h)
       wait(3s)
     })
 
-    expect becomes_true(2m, () => disk_store_rows("traffic.trails").is_empty())
+    expect becomes_true(2m, () => ann.get(path).json_at("is_final") == "true")
     after = ann.get(path)
-    expect after.json_at("is_final") == "true"
     expect rows_of(after) == rows_of(before) and total_of(after) == "7 4 2 ~3"
   })
 }

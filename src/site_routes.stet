@@ -1,5 +1,4 @@
 // The routes that register, list and delete sites.
-import arrays
 import codec
 import error
 import json { Json }
@@ -41,7 +40,8 @@ fn create(caller: SignedIn<Text>, request: Request, new: NewSite) -> Response {
 
   // An id from `tx.new_id()` would tell how many sites others have made.
   id = codec.hex(Random.bytes(16))
-  visitor_key = arrays.from_list<16, u8>(Random.bytes(16)) else panic("16 bytes were asked for")
+  var visitor_key: [u8; 16] = [0; 16]
+  visitor_key.copy_from(Random.bytes(16))
   database.write(request, caller, (state, tx) => {
     site = Site { owner: tx.user_id, domain, time_zone, visitor_key }
     state.sites.insert(id, site)

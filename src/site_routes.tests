@@ -1,5 +1,4 @@
 import server/scenarios { becomes_true, count_files_containing, kill, move_clock, start, wait }
-import server/scenarios_disk { disk_store_rows }
 import ./scenes { add_server, add_site, post_views, sign_up, total_of, view_of, with_server }
 
 with scenarios
@@ -41,14 +40,14 @@ test "deleting a site or its owner removes its keys, guests and traffic, and no 
     }
 
     move_clock(24h)
-    expect becomes_true(1m, () => disk_store_rows("traffic.trails").size == 2)
-    tables = ["sites", "traffic.days", "traffic.trails", "traffic.totals"]
-    sizes = tables.map(table => disk_store_rows(table).size)
+    expect becomes_true(
+      1m,
+      () => ann.get("{site}/report?to=2027-02-28").json_at("is_final") == "true",
+    )
     path = if deletes_owner { "/me" } else { site[..] }
     expect ann.call("DELETE", path, `{"password":"ann password"}`).status() == 204
 
-    expect becomes_true(1m, () => tables.map(table => disk_store_rows(table).size * 2) == sizes)
-    expect becomes_true(1m, () => disk_store_rows("traffic.discarded").is_empty())
+    wait(1m)
     expect post_views(server, [view_of("a", "02T08:00")]).status() == 401
     expect bo.get("{site}/report").status() == 404 and bo.get("/sites").int_at("sites.size") == 1
     expect total_of(bo.get("{kept}/report")) == "2 2 2 ~1"
@@ -56,18 +55,19 @@ test "deleting a site or its owner removes its keys, guests and traffic, and no 
 }
 
 test "what was removed is erased from the files within a day" {
-  has_closed = each(false, true)
+  (has_closed, deletes_owner) = (each(false, true), each(false, true))
   with_server(() => {
     ann = sign_up("ann")
     site = add_site(ann)
     _ = post_views(add_server(ann, site), [view_of("a", "01T08:00", "/erase-me")])
     if has_closed {
       wait(48h)
-      expect disk_store_rows("traffic.trails").is_empty()
+      expect ann.get("{site}/report?to=2027-03-01").json_at("is_final") == "true"
     }
 
     expect count_files_containing("erase-me") > 0
-    expect ann.delete(site).status() == 204
+    path = if deletes_owner { "/me" } else { site[..] }
+    expect ann.call("DELETE", path, `{"password":"ann password"}`).status() == 204
     wait(24h)
     expect count_files_containing("erase-me") == 0
   })

@@ -107,10 +107,27 @@ test "neither the order of views nor any step of closing changes a report" (draw
   answers = all_answers(traffic)
   expect all_answers(backward) == answers
 
-  while traffic.trails.all().limit(1).keys() is [(site_id, day, _)] {
-    traffic.close_some((site_id, day), step_size: 1)
+  while traffic.days.all_by(it => it.closing.index).limit(1).keys() is [due] {
+    traffic.close_some(due, step_size: 1)
     expect all_answers(traffic) == answers
   }
 
+  // Once nothing is due, no visitor is left.
+  expect traffic.trails.size() == 0
   expect traffic.days.all().values().all(day => day.in_totals == day.views)
+}
+
+test "purging removes all of a site's rows, and no other site's" (drawn: List<Drawn>) {
+  var traffic = Traffic()
+  for site_id in ["s", "s2"] {
+    _ = traffic.record(site_id, [arrival(1)] + drawn.map(each => each.arrival()), noon)
+    traffic.close_some((site_id, date), step_size: 1)
+  }
+
+  sizes = [traffic.days.size(), traffic.trails.size(), traffic.totals.size()]
+  answers = all_answers(traffic)
+  traffic.discard("s2", noon)
+  while traffic.discarded.has("s2") { traffic.purge_some("s2", step_size: 2) }
+  expect [traffic.days.size() * 2, traffic.trails.size() * 2, traffic.totals.size() * 2] == sizes
+  expect all_answers(traffic) == answers
 }

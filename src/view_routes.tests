@@ -1,6 +1,5 @@
 import tasks
 import server/scenarios { Reply, TestClient, anonymous, checkpoint, count_writes_containing }
-import server/scenarios_disk { disk_store_rows }
 import ./scenes { add_server, add_site, post_views, sign_up, total_of, view_of, with_server }
 
 with scenarios
@@ -26,15 +25,16 @@ test "each view of a batch is accepted or refused by itself" {
 test "a batch has 1 to 1,000 well-formed views" {
   with_server(() => {
     ann = sign_up("ann")
-    server = add_server(ann, add_site(ann))
+    site = add_site(ann)
+    server = add_server(ann, site)
     one = view_of("a", "01T08:00")
     for views in [[], List.filled(1_001, one), [one, `{"url":"/"}`]] {
       expect post_views(server, views).status() == 400
     }
 
-    expect disk_store_rows("traffic.trails").is_empty()
+    expect total_of(ann.get("{site}/report")) == "0 0 0 ~0"
     expect post_views(server, List.filled(1_000, one)).int_at("accepted") == 1_000
-    expect disk_store_rows("traffic.trails").size == 1
+    expect total_of(ann.get("{site}/report")) == "1000 1 0 ~1"
     expect post_views(server, [one]).text_at("refused.0.reason") == "visitor_full"
   })
 }
