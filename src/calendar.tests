@@ -8,3 +8,13 @@ test "a day follows the site's clocks, and closes 24 hours after it ends" {
 }
 
 expect Calendar.of(each("Mars", "", "../UTC")) is none
+
+type SecondOf2027 = Int where 0 <= it < 365 * 86_400
+
+// Santiago's clocks change at midnight, and Lord Howe's by half an hour.
+test "every view's day closes 24 to 49 hours after it" (second: SecondOf2027) {
+  name = each("UTC", "America/Santiago", "Australia/Lord_Howe", "Pacific/Kiritimati")
+  calendar = Calendar.of(name) else panic("that's a zone")
+  at = (time.parse("2027-01-01T00:00:00Z") else panic("that's a time")) + 1s * second
+  expect calendar.closes_at(calendar.date_of(at)) is some(end) and at + 24h < end <= at + 49h
+}

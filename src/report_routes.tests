@@ -1,6 +1,6 @@
 import server/scenarios { TestClient, becomes_true, move_clock, wait }
 import ./scenes {
-  add_server, add_site, post_views, rows_of, sign_up, total_of, view_of, with_server,
+  add_server, add_site, post_views, rows_of, set_clock, sign_up, total_of, view_of, with_server,
 }
 
 with scenarios
@@ -94,6 +94,32 @@ test "midnight ends a visit in the site's own time zone, and not in UTC" {
 
     expect rows_of(ann.get("{site}/report?by=date"))
       == ["2027-02-28 3 2 1 ~1", "2027-03-01 1 1 1 ~1"]
+  })
+}
+
+test "a day takes late views until 24 hours after it ends in its time zone, and then closes" {
+  (time_zone, last_minute, closing) = each(
+    ("UTC", "02T23:59", "03T00:00"),
+    ("Asia/Tokyo", "02T14:59", "02T15:00"),
+    ("America/New_York", "03T04:59", "03T05:00"),
+  )
+
+  with_server(() => {
+    ann = sign_up("ann")
+    site = add_site(ann, time_zone: time_zone)
+    (server, path) = (add_server(ann, site), "{site}/report?to=2027-03-01")
+    views = [view_of("a", "01T08:00")]
+    expect post_views(server, views).int_at("accepted") == 1
+
+    set_clock(last_minute)
+    expect post_views(server, views).int_at("accepted") == 1
+    expect ann.get(path).json_at("is_final") == "false"
+    expect ann.get("{add_site(ann, time_zone: time_zone)}/report?to=2027-03-01").json_at("is_final")
+      == "false"
+
+    set_clock(closing)
+    expect post_views(server, views).text_at("refused.0.reason") == "day_closed"
+    expect ann.get(path).json_at("is_final") == "true" and total_of(ann.get(path)) == "2 1 0 ~1"
   })
 }
 

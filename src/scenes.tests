@@ -1,7 +1,8 @@
 // Steps for the tests that run the real server on a simulated network, disk and clock. A scene
 // begins on 2027-03-01, just after 09:00 UTC.
 import json
-import server/scenarios { Reply, TestClient, anonymous, as_user }
+import time
+import server/scenarios { Reply, TestClient, anonymous, as_user, checkpoint, move_clock, wait }
 import ./main as server
 
 pub fn with_server(scene: fn()) { scenarios.run(server.main, scene) }
@@ -35,6 +36,13 @@ pub fn view_of(visitor: Str, at: Str, url: Str = "/", referrer: Str = "") -> Tex
     .put("url", url)
     .put("referrer", referrer)
     .finish()
+}
+
+// Sets the clock to a time in March 2027, and lets the server's jobs notice.
+pub fn set_clock(at: Str) {
+  wanted = time.parse("2027-03-{at}:00Z") else panic("that isn't a time")
+  move_clock(wanted - Moment.from_ms(checkpoint().at))
+  wait(3s)
 }
 
 pub fn post_views(server: TestClient, views: [Text]) -> Reply {

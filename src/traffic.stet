@@ -31,6 +31,19 @@ pub data DayIndexes { closing: store.Due }
 
 pub DayIndexes is store.Indexes<DayKey, Day> {
   fn add_keys(edit self, _key: DayKey, day: Day) {
+    // A day first falls due at its closing time, and stays due while any view is left in a trail.
+    claim every at: Moment {
+      if @closing.index.has(at) and not (old self).closing.index.has(at) { at >= day.closes_at }
+    }
+
+    claim if day.views > 0 and day.in_totals == 0 and day.closing_steps == 0 {
+      @closing.index.has(day.closes_at)
+    }
+
+    claim if day.in_totals < day.views {
+      any at: Moment { @closing.index.has(at) }
+    }
+
     // A step has to change its row's time.
     if day.in_totals < day.views { @closing.add(day.closes_at + 1ms * day.closing_steps) }
   }
@@ -192,6 +205,21 @@ pub fn Traffic.guard_rules(self, before: Traffic, edit tx: Tx) {
   })
 
   tx.guard_rule("a day gains views only while it's open, and never loses any", only_while_open)
+
+  stays_closed = @days.all_changes(before.days, (_, old_day, new_day) => {
+    (some(was), some(day)) = (old_day, new_day) else return true
+    day.closes_at == was.closes_at and day.closing_steps >= was.closing_steps
+  })
+
+  tx.guard_rule("a day's closing time never moves, and it never reopens", stays_closed)
+
+  closes_on_time = @days.all_changes(before.days, (_, old_day, new_day) => {
+    day = new_day else return true
+    if day.closing_steps == 0 { return day.in_totals == 0 }
+    (old_day?.closing_steps else 0) > 0 or tx.now >= day.closes_at
+  })
+
+  tx.guard_rule("a day doesn't begin to close before its time", closes_on_time)
 
   in_trails =
     before.growth(@trails, before.trails, key => (key.0, key.1), (_, trail) => trail.view_count())

@@ -31,6 +31,10 @@ test "quotas count across batches, for each site" {
 fn broken_rule(now: Moment, make_edit: fn(edit Traffic)) -> Text {
   var before = Traffic()
   _ = before.record("s", [arrival(1)], noon)
+  broken_rule_after(before, now, make_edit)
+}
+
+fn broken_rule_after(before: Traffic, now: Moment, make_edit: fn(edit Traffic)) -> Text {
   var after = copy before, tx = saved_state.fake_tx("", now)
   make_edit(edit after)
   after.guard_rules(before, edit tx)
@@ -45,6 +49,38 @@ test "the rules refuse a view for a closed day, and one that's lost or in no vis
   expect broken_rule(noon, traffic => traffic.trails.remove(("s", date, 1))).contains("its visits")
   expect broken_rule(noon, traffic => _ = traffic.days.update(("s", date), day => day.views += 1))
     .contains("its visits")
+}
+
+// The site "s" has had one view each by visitors 1 and 2, and the first has moved into its totals.
+fn half_closed() -> Traffic {
+  var traffic = Traffic()
+  _ = traffic.record("s", [arrival(1), arrival(2)], noon)
+  traffic.close_some(("s", date), step_size: 1)
+  traffic
+}
+
+fn Traffic.edit_day(edit self, make_edit: fn(edit Day)) {
+  expect @days.update(("s", date), make_edit)
+}
+
+test "the rules refuse to reopen a day, or to move its closing time" {
+  shift = each(-1ms, 1ms)
+  expect broken_rule(noon, traffic => traffic.edit_day(day => day.closes_at += shift))
+    .contains("never moves")
+  expect broken_rule_after(half_closed(), noon, traffic => {
+    traffic.edit_day(day => day.closing_steps = 0)
+  }).contains("never reopens")
+}
+
+test "the rules refuse to close a day early, but let it finish if the clock goes back" {
+  expect broken_rule(closing_time - 1ms, traffic => traffic.close_some(("s", date)))
+    .contains("before its time")
+  expect broken_rule(noon, traffic => {
+    traffic.close_some(("s", date))
+    traffic.edit_day(day => day.closing_steps = 0)
+  }).contains("before its time")
+
+  expect broken_rule_after(half_closed(), noon, traffic => traffic.close_some(("s", date))) == ""
 }
 
 test "the rules refuse totals that don't come from the day's trails" {
