@@ -31,6 +31,15 @@ pub type Refusal =
 pub data Arrival { date: Date, closes_at: Moment, visitor: u64, view: View }
 
 pub fn prepare(sent: SentView, site: Site, calendar: Calendar, now: Moment) -> Arrival {
+  claim if succeeds {
+    // Saved sketches were made with this hash of the whole ID, so it can never change.
+    result.visitor == siphash.siphash(site.visitor_key, sent.visitor)
+      and result.view.at == (sent.at else now)
+      and result.view.at <= now + 5m
+      and result.date == calendar.date_of(result.view.at)
+      and result.closes_at == calendar.closes_at(result.date)
+  }
+
   if not 1 <= sent.visitor.size <= max_visitor_size { fail Refusal.bad_visitor }
   page = address.page_of(sent.url, site.domain) catch unusable {
     fail match unusable {

@@ -44,3 +44,19 @@ test "an estimate is labeled, and stays within what's known" {
   expect json.encode(sketch_of(0, 9).estimate(at_most: 7))
     == `{"estimate":7,"standard_error":0.016}`
 }
+
+// The registers that one hash sets, each with its rank.
+fn ranks_after(hash: u64) -> List<(Int, Int)> {
+  var sketch = Sketch()
+  sketch.add(hash)
+  :sparse(ranks) = sketch.registers else panic("one register is few")
+  ranks.map((register, rank) => (Int(register), Int(rank)))
+}
+
+// Saved sketches were made this way, and a new one has to merge with them.
+test "a hash's register and rank never change" {
+  expect ranks_after(0x0008_0000_0000_0000) == [(0, 1)]
+  expect ranks_after(0xabc0_1234_0000_0000) == [(0xabc, 8)]
+  expect ranks_after(0xfff0_0000_0000_0001) == [(4_095, 52)]
+  expect ranks_after(0x0010_0000_0000_0000) == [(1, 53)]
+}
