@@ -229,6 +229,10 @@ pub fn Traffic.guard_rules(self, before: Traffic, edit tx: Tx) {
       == before.growth(@days, before.days, key => key, (_, day) => day.views - day.in_totals),
   )
 
+  // So a day whose views are all in its totals has no trail left.
+  has_views = @trails.all_changes(before.trails, (_, _, trail) => trail?.visits.is_empty() != true)
+  tx.guard_rule("a visitor's hash is kept only along with views of theirs", has_views)
+
   moved = before.growth(@days, before.days, key => key, (_, day) => day.in_totals)
   in_totals = before.growth(
     @totals,

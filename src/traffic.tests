@@ -83,6 +83,13 @@ test "the rules refuse to close a day early, but let it finish if the clock goes
   expect broken_rule_after(half_closed(), noon, traffic => traffic.close_some(("s", date))) == ""
 }
 
+test "the rules refuse to keep a visitor's hash once their views are in the totals" {
+  expect broken_rule(closing_time, traffic => {
+    traffic.close_some(("s", date))
+    traffic.trails.put(("s", date, 1), Trail())
+  }).contains("hash is kept only")
+}
+
 test "the rules refuse totals that don't come from the day's trails" {
   expect broken_rule(closing_time, traffic => traffic.close_some(("s", date))) == ""
   for key in [("s", date, "whole_day", "", "", ""), ("s", date, "page", "/", "", "")] {
