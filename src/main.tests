@@ -5,6 +5,10 @@ import server/request_search
 import server/scenarios { TestClient, anonymous }
 import server/two_worlds
 import ./scenes { add_server, add_site, log_in, post_views, sign_up, view_of, with_server }
+import ./traffic { Quotas }
+
+// In the day for which its keys are kept, a server may send two days' views, one at a time.
+expect store_options.max_idempotency_keys_per_caller >= 2 * Quotas {}.views_per_day
 
 fn set_up_customer(name: Str) -> Customer {
   (owner, spare) = (sign_up(name), log_in(name))

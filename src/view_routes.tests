@@ -1,5 +1,7 @@
 import tasks
-import server/scenarios { Reply, TestClient, anonymous, checkpoint, count_writes_containing }
+import server/scenarios {
+  Reply, TestClient, anonymous, checkpoint, count_writes_containing, kill, start, wait,
+}
 import ./scenes { add_server, add_site, post_views, sign_up, total_of, view_of, with_server }
 
 with scenarios
@@ -96,4 +98,25 @@ test "whatever fails, an accepted view is kept and a retry doesn't count it twic
     for i in 0..3 { expect post_with_key(server, i).int_at("accepted") == 1 }
     expect total_of(ann.get("{site}/report")) == "3 1 0 ~1"
   })
+}
+
+// test/single_views.stet sends the built server many more.
+test "a server may send each view under its own key, and retry it for a day" {
+  set_time_limit(120s)
+  with_server(() => {
+    ann = sign_up("ann")
+    site = add_site(ann)
+    server = add_server(ann, site)
+    for i in 0..1_100 { expect post_single(server, i).int_at("accepted") == 1 }
+
+    wait(23h + 50m)
+    kill()
+    start([])
+    for i in [0, 1_099] { expect post_single(server, i).int_at("accepted") == 1 }
+    expect ann.get("{site}/report").int_at("total.views") == 1_100
+  })
+}
+
+fn post_single(server: TestClient, i: Int) -> Reply {
+  post_views(server.with_header("idempotency-key", "view-{i}"), [view_of("v{i}", "01T08:00")])
 }

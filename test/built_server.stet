@@ -1,0 +1,54 @@
+// What the scripts share: starting the built server, and setting up a site on it.
+import exec
+import json { Json }
+import settings
+import unix
+import web
+
+data Login is Json { name: Text, password: Text }
+data Joined is Json { token: Text }
+data Created is Json { id: Text }
+data Key is Json { key: Text }
+
+pub data View { visitor: Text, url: Text, referrer: Text, at: Moment }
+pub data Batch { views: List<View> }
+pub data Receipt { accepted: Int }
+pub data Visitors { estimate: Int }
+pub data Figures { views: Int, bounces: Int, unique_visitors: Visitors }
+pub data Report { total: Figures, row_count: Int, rows: List<Figures> }
+
+pub Batch is Json
+pub Receipt is Json
+pub Report is Json
+
+// Starts the server, and waits until it says that it's ready.
+pub fn start() -> exec.Child {
+  program = settings.program("PROGRAM") else panic("PROGRAM isn't set")
+  options = exec.Start { output: :pipe, overrides: exec.any_environment() }
+  :started(server) = exec.start(program, options) else panic("the server didn't start")
+  if Exec.stream(server, :output)?.next() is none { panic("the server didn't start") }
+  server
+}
+
+pub fn stop(take server: exec.Child) {
+  // On Windows, :term is a kill.
+  stopped = exec.stop(server, :term, 10s)
+  if stopped is not :exited(0) and Process.system() is not :windows {
+    panic("the server didn't stop cleanly")
+  }
+}
+
+// A site, with a client for its owner and one that has its key.
+pub data Site { id: Text, owner: web.Client, sender: web.Client }
+
+pub fn add_site() -> Site {
+  url = settings.url("URL") else panic("URL isn't set")
+  var owner = web.Client { site: web.site(url), timeout: 60s }
+  login = Login { name: "ann", password: "a long password" }
+  token = owner.post_json<Joined>("/join", json.encode(login)).token
+  owner.auth = web.bearer_from_secret(copy token, url)
+  id = owner.post_json<Created>("/sites", `{"domain":"example.com"}`).id
+  key = owner.post_json<Key>("/sites/{id}/keys", `{"label":"web"}`).key
+  sender = web.Client { site: web.site(url), auth: web.bearer_from_secret(copy key, url) }
+  Site { id, owner, sender }
+}
