@@ -58,6 +58,19 @@ fn show(caller: SignedIn<Text>, request: Request, site_id: Str, wanted: Wanted) 
 
 // Filters are cleaned as views are, so any spelling of a page finds it.
 fn question_of(wanted: Wanted, site: Site, now: Moment) -> Question {
+  claim if succeeds {
+    result.from <= result.to and result.by == wanted.by and result.channel == wanted.channel
+  }
+
+  // The default range is 30 days, which end today in the site's own time zone.
+  claim if succeeds { result.to == (wanted.to else site.calendar().date_of(now)) }
+  claim if succeeds {
+    match wanted.from {
+      some(first) => result.from == first
+      none => result.to.day_number() - result.from.day_number() + 1 == 30
+    }
+  }
+
   to = wanted.to else site.calendar().date_of(now)
   from = error.check_field("from", wanted.from else to.plus_days(1 - usual_days), "is needed")
   if from > to {

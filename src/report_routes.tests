@@ -1,4 +1,4 @@
-import server/scenarios { TestClient, becomes_true, move_clock, wait }
+import server/scenarios { Reply, TestClient, becomes_true, move_clock, wait }
 import ./scenes {
   add_server, add_site, post_views, rows_of, set_clock, sign_up, total_of, view_of, with_server,
 }
@@ -61,6 +61,42 @@ test "filters narrow a report, alone or together" {
     ] {
       expect ann.get("{path}?{query}").status() == 400
     }
+  })
+}
+
+fn range_of(report: Reply) -> Text { "{report.text_at("from")} {report.text_at("to")}" }
+
+test "a report's default range is the 30 days up to today in the site's time zone" {
+  (time_zone, at, range) = each(
+    ("UTC", "01T23:59", "2027-01-31 2027-03-01"),
+    ("Pacific/Honolulu", "01T09:59", "2027-01-30 2027-02-28"),
+    ("Pacific/Kiritimati", "01T10:00", "2027-02-01 2027-03-02"),
+  )
+
+  with_server(() => {
+    ann = sign_up("ann")
+    site = add_site(ann, time_zone: time_zone)
+    server = add_server(ann, site)
+    set_clock(at)
+    _ = post_views(server, [`{"visitor":"a","url":"/"}`])
+    report = ann.get("{site}/report")
+    expect range_of(report) == range and total_of(report) == "1 1 1 ~1"
+    expect range_of(ann.get("{site}/report?to=2026-12-30")) == "2026-12-01 2026-12-30"
+  })
+}
+
+test "a report has 100 rows by default, and 1,000 at most" {
+  with_server(() => {
+    ann = sign_up("ann")
+    site = add_site(ann)
+    _ = post_views(
+      add_server(ann, site),
+      List.filled_by(101, i => view_of("a", "01T08:00", "/{i}")),
+    )
+    path = "{site}/report?by=page"
+    expect ann.get(path).int_at("rows.size") == 100
+    expect ann.get("{path}&limit=1000").int_at("rows.size") == 101
+    expect ann.get("{path}&limit=1001").status() == 400
   })
 }
 
