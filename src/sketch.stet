@@ -43,6 +43,11 @@ pub spec fn Sketch.rank(self, register: Register) -> Int {
   }
 }
 
+// The rank that one visitor gives a register, which is 0 for all but their own.
+pub spec fn rank_from(hash: u64, register: Register) -> Int {
+  if register == register_of(hash) { rank_of(hash) } else { 0 }
+}
+
 pub fn Sketch.add(edit self, hash: u64) {
   claim every register: Register {
     @rank(register)
@@ -111,9 +116,15 @@ fn sigma(share: F64) -> F64 {
   }
 }
 
-fn register_of(hash: u64) -> Register { Int(hash >> (64 - register_bits)) }
+fn register_of(hash: u64) -> Register {
+  claim result == Int(hash) / (1 << 52)
+
+  Int(hash >> (64 - register_bits))
+}
 
 fn rank_of(hash: u64) -> u8 {
+  claim 1 <= result <= 53  // So every visitor leaves a mark.
+
   u8(min((hash <<% register_bits).leading_zeros() + 1, max_rank))
 }
 

@@ -60,3 +60,9 @@ test "a hash's register and rank never change" {
   expect ranks_after(0xfff0_0000_0000_0001) == [(4_095, 52)]
   expect ranks_after(0x0010_0000_0000_0000) == [(1, 53)]
 }
+
+test "an estimate is the same whether a sketch is stored sparse or dense" {
+  sparse = sketch_of(0, each(0, 1, 100, 256))
+  expect sparse.registers is :sparse(_)
+  expect Sketch { registers: :dense(sparse.dense_ranks()) }.visitors() == sparse.visitors()
+}
