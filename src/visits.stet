@@ -46,6 +46,9 @@ pub fn Trail.counted_views(self) -> List<CountedView> {
   claim result.size == @visits.sum(views_in)
   claim result.count(view => view.part != :later) == @visits.size
   claim result.count(view => view.part == :bounce) == count_bounces(@visits)
+  claim every page: Text {
+    result.count(view => view.page == page) == views_of(@visits, page)
+  }
 
   var views = List<CountedView>()
   for visit in @visits {
@@ -60,6 +63,28 @@ pub fn Trail.counted_views(self) -> List<CountedView> {
 }
 
 spec fn views_in(visit: Visit) -> Int { 1 + visit.later_pages.size }
+
+spec fn Visit.views_of(self, page: Str) -> Int {
+  Int(@entry.page == page) + @later_pages.count(later => later == page)
+}
+
+spec fn views_of(visits: [Visit], page: Str) -> Int { visits.sum(visit => visit.views_of(page)) }
+
+// Whether `joined` runs from the earliest of this view and the visits near it to the latest.
+spec fn spans(joined: Visit, view: View, visits: [Visit]) -> Bool {
+  joined.entry.at <= view.at <= joined.last_at
+    and (every visit in visits {
+      if is_near(visit, view.at) { covers(joined, visit) }
+    })
+    and (joined.entry == view
+      or any visit in visits { is_near(visit, view.at) and joined.entry == visit.entry })
+    and (joined.last_at == view.at
+      or any visit in visits { is_near(visit, view.at) and joined.last_at == visit.last_at })
+}
+
+spec fn covers(outer: Visit, inner: Visit) -> Bool {
+  outer.entry.at <= inner.entry.at and inner.last_at <= outer.last_at
+}
 
 spec fn count_near(visits: [Visit], time: Moment) -> Int {
   visits.count(visit => is_near(visit, time))
@@ -89,6 +114,16 @@ pub fn Trail.add(edit self, take view: View) {
   claim count_bounces(@visits)
     == count_far_bounces(before, when) + if count_near(before, when) == 0 { 1 } else { 0 }
 
+  // Each page keeps its views, and the other visits stay as they were.
+  claim every page: Text {
+    views_of(@visits, page) == views_of(before, page) + Int((old view).page == page)
+  }
+
+  claim every visit in before { is_near(visit, when) or @visits.has(visit) }
+
+  // The joined visit's entry is the earliest of its views, with that view's page and source.
+  claim any visit in @visits { spans(visit, old view, before) }
+
   time = view.at
   at = @visits.find_where(visit => time - visit.last_at <= max_pause) else @visits.size
   var joined = Visit { entry: view, later_pages: [], last_at: time }
@@ -104,17 +139,38 @@ pub fn Trail.add(edit self, take view: View) {
     invariant @visits.size - count_near(@visits, time) == before.size - count_near(before, time)
     invariant count_far_bounces(@visits, time) == count_far_bounces(before, time)
     invariant (views_in(joined) == 1) == (@visits.size == before.size)
+    invariant every page: Text {
+      views_of(@visits, page) + joined.views_of(page)
+        == views_of(before, page) + Int((old view).page == page)
+    }
+
+    invariant every visit in before {
+      @visits.has(visit) or (is_near(visit, time) and covers(joined, visit))
+    }
+
+    invariant every visit in @visits { before.has(visit) }
+    invariant joined.entry == old view
+      or any visit in before { is_near(visit, time) and joined.entry == visit.entry }
+
+    invariant joined.last_at == time
+      or any visit in before { is_near(visit, time) and joined.last_at == visit.last_at }
 
     joined = join(@visits.remove(at), joined)
   }
 
   prove every visit in @visits { not is_near(visit, time) }
   prove count_far_bounces(@visits, time) == count_bounces(@visits)
+  prove spans(joined, old view, before)
   @visits.insert(at, joined)
+  prove spans(@visits[at], old view, before)
 }
 
 fn join(take one: Visit, take other: Visit) -> Visit {
   claim views_in(result) == views_in(old one) + views_in(old other)
+  claim every page: Text {
+    result.views_of(page) == (old one).views_of(page) + (old other).views_of(page)
+  }
+
   claim result.entry == (old one).entry or result.entry == (old other).entry
   claim result.entry.at == min((old one).entry.at, (old other).entry.at)
   claim result.last_at == max((old one).last_at, (old other).last_at)
