@@ -197,6 +197,14 @@ pub fn Traffic.each_total(
 
 // The rules for a change from `before` to this. They leave out the sites that were discarded.
 pub fn Traffic.guard_rules(self, before: Traffic, edit tx: Tx) {
+  Traffic { days: _, trails: _, totals: _, discarded: _ } = self  // A new table needs rules too.
+  @guard_days(before, edit tx)
+  trails = @trail_changes(before)
+  @guard_trails(before, trails, edit tx)
+  @guard_totals(before, trails.removed, edit tx)
+}
+
+fn Traffic.guard_days(self, before: Traffic, edit tx: Tx) {
   only_while_open = @days.all_changes(before.days, ((site_id, _), old_day, new_day) => {
     if before.discarded.has(site_id) { return true }
     old_views = old_day?.views else 0
@@ -220,53 +228,85 @@ pub fn Traffic.guard_rules(self, before: Traffic, edit tx: Tx) {
   })
 
   tx.guard_rule("a day doesn't begin to close before its time", closes_on_time)
-
-  in_trails =
-    before.growth(@trails, before.trails, key => (key.0, key.1), (_, trail) => trail.view_count())
-  tx.guard_rule(
-    "each of a day's views is in one of its visits, or else in its totals",
-    in_trails
-      == before.growth(@days, before.days, key => key, (_, day) => day.views - day.in_totals),
-  )
-
-  // So a day whose views are all in its totals has no trail left.
-  has_views = @trails.all_changes(before.trails, (_, _, trail) => trail?.visits.is_empty() != true)
-  tx.guard_rule("a visitor's hash is kept only along with views of theirs", has_views)
-
-  moved = before.growth(@days, before.days, key => key, (_, day) => day.in_totals)
-  in_totals = before.growth(
-    @totals,
-    before.totals,
-    key => (key.0, key.1),
-    (key, tally) => {
-      if totals.is_whole_day(key) { tally.views } else { 0 }
-    },
-  )
-
-  only_by_closing = in_totals == moved
-    and moved.all((_, views) => views > 0)
-    and @totals.all_changes(
-      before.totals,
-      (key, _, _) => moved.has((key.0, key.1)) or before.discarded.has(key.0),
-    )
-  tx.guard_rule("a day's totals change only by taking views from its trails", only_by_closing)
 }
 
-// How much a change added to an amount, for each day on which it wasn't 0.
-fn Traffic.growth<K: store.SavedKey, V: Copy + Owned + Equal, In: store.Place<V>, By: store.Indexes<K, V>>(
-  self,
-  after: store.Table<K, V, In, By>,
-  before: store.Table<K, V, In, By>,
-  day_of: fn(K) -> DayKey,
-  amount: fn(K, V) -> Int,
-) -> Map<DayKey, Int> {
-  var grown = Map<DayKey, Int>()
-  _ = after.all_changes(before, (key, old_row, new_row) => {
-    grown.get_or_insert(day_of(key), 0) += (new_row.map(row => amount(key, row)) else 0)
-      - (old_row.map(row => amount(key, row)) else 0)
+fn Traffic.guard_trails(self, before: Traffic, trails: TrailChanges, edit tx: Tx) {
+  tx.guard_rule(
+    "each of a day's views is in one of its visits, or else in its totals",
+    trails.growth == @day_growth(before, day => day.views - day.in_totals),
+  )
+
+  // So a closed day's trails can only be removed, and none is left empty to keep a visitor's hash.
+  tx.guard_rule("a trail is saved only when it gains views", trails.all_saved_grew)
+}
+
+fn Traffic.guard_totals(self, before: Traffic, removed: Map<TotalKey, Tally>, edit tx: Tx) {
+  var taken = Map<DayKey, Int>()
+  for key, tally in removed {
+    if totals.is_whole_day(key) { taken[(key.0, key.1)] = tally.views }
+  }
+
+  tx.guard_rule(
+    "a day's totals change only by taking views from its trails",
+    taken == @day_growth(before, day => day.in_totals),
+  )
+  tx.guard_rule(
+    "a day's totals change only by what its removed trails held, in every count and sketch",
+    @totals_gained_just(before, removed),
+  )
+}
+
+// What a change did to the trails. The rules share this, since each pass over them takes time.
+data TrailChanges {
+  growth: Map<DayKey, Int> = Map(),       // in views, for each day on which it wasn't 0
+  removed: Map<TotalKey, Tally> = Map(),  // the figures of the trails that are gone
+  all_saved_grew: Bool = true,
+}
+
+fn Traffic.trail_changes(self, before: Traffic) -> TrailChanges {
+  var changes = TrailChanges {}
+  _ = @trails.all_changes(before.trails, ((site_id, date, visitor), old_trail, new_trail) => {
+    gained = (new_trail?.view_count() else 0) - (old_trail?.view_count() else 0)
+    changes.growth.get_or_insert((site_id, date), 0) += gained
+    if new_trail is not none {
+      if gained <= 0 { changes.all_saved_grew = false }
+    } else if old_trail is some(trail) and not before.discarded.has(site_id) {
+      totals.add_trail(edit changes.removed, site_id, date, visitor, trail)
+    }
+
     true
   })
 
-  grown.retain(((site_id, _), change) => change != 0 and not @discarded.has(site_id))
+  changes.growth.retain(((site_id, _), gained) => gained != 0 and not before.discarded.has(site_id))
+  changes
+}
+
+// Whether each of these tallies was merged into its total, and no other total changed.
+fn Traffic.totals_gained_just(self, before: Traffic, gains: Map<TotalKey, Tally>) -> Bool {
+  var changed = 0, as_expected = 0
+  _ = @totals.all_changes(before.totals, (key, old_total, new_total) => {
+    if before.discarded.has(key.0) { return true }
+    changed += 1
+    if gains.get(key) is some(gain) {
+      var expected = old_total else Tally()
+      expected.merge(gain)
+      if new_total == expected { as_expected += 1 }
+    }
+
+    true
+  })
+
+  changed == gains.size and as_expected == gains.size
+}
+
+// How much a change added to an amount, for each day on which it wasn't 0.
+fn Traffic.day_growth(self, before: Traffic, amount: fn(Day) -> Int) -> Map<DayKey, Int> {
+  var grown = Map<DayKey, Int>()
+  _ = @days.all_changes(before.days, (key, old_day, new_day) => {
+    change = (new_day.map(day => amount(day)) else 0) - (old_day.map(day => amount(day)) else 0)
+    if change != 0 and not before.discarded.has(key.0) { grown[key] = change }
+    true
+  })
+
   grown
 }

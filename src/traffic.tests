@@ -1,6 +1,7 @@
 import json
 import ./report { Grouping, Question }
 import ./source { Channel, Source }
+import ./visits { Part }
 
 const date = Date.from_day_number(0)
 const noon = Moment.epoch() + 12h
@@ -87,7 +88,7 @@ test "the rules refuse to keep a visitor's hash once their views are in the tota
   expect broken_rule(closing_time, traffic => {
     traffic.close_some(("s", date))
     traffic.trails.put(("s", date, 1), Trail())
-  }).contains("hash is kept only")
+  }).contains("only when it gains views")
 }
 
 test "the rules refuse totals that don't come from the day's trails" {
@@ -104,6 +105,56 @@ test "the rules refuse totals that don't come from the day's trails" {
     traffic.close_some(("s", date))
     traffic.totals.remove(("s", date, "whole_day", "", "", ""))
   }).contains("totals change only")
+}
+
+fn tally_of(views: [(u64, Part)]) -> Tally {
+  var tally = Tally()
+  for (visitor, part) in views { tally.count(visitor, part) }
+  tally
+}
+
+test "the rules refuse a closing that gets any total's visits, bounces or visitors wrong" {
+  key: TotalKey = each(
+    ("s", date, "whole_day", "", "", ""),
+    ("s", date, "page", "/", "", ""),
+    ("s", date, "source", "", "(direct)", "direct"),
+    ("s", date, "page_and_source", "/", "(direct)", "direct"),
+  )
+
+  right = tally_of([(1, :bounce), (2, :bounce)])
+  for total in [
+    some(right),
+    tally_of([(1, :bounce), (2, :entry)]),
+    tally_of([(1, :bounce), (2, :later)]),
+    tally_of([(1, :bounce), (1 << 60, :bounce)]),
+    tally_of([(2, :bounce), (2, :bounce)]),
+    tally_of([(1, :bounce)]),
+    none,
+  ] {
+    rule = broken_rule_after(half_closed(), closing_time, traffic => {
+      traffic.close_some(("s", date))
+      if total is some(tally) { traffic.totals.put(key, tally) } else { traffic.totals.remove(key) }
+    })
+
+    expect if total == right { rule == "" } else { rule.contains("totals change only") }
+  }
+}
+
+test "the rules refuse a closing that adds a total for a page that nobody saw" {
+  expect broken_rule(closing_time, traffic => {
+    traffic.close_some(("s", date))
+    traffic.totals.put(("s", date, "page", "/other", "", ""), tally_of([(1, :bounce)]))
+  }).contains("totals change only")
+}
+
+test "the rules refuse to edit a closed day's trail, or to give it to another visitor" {
+  visitor: u64 = each(2, 3)
+  var trail = Trail()
+  trail.add(View { ..arrival(2).view, page: "/other" })
+  expect broken_rule_after(half_closed(), closing_time, traffic => {
+    traffic.trails.remove(("s", date, 2))
+    traffic.trails.put(("s", date, visitor), trail)
+  }).contains(if visitor == 2 { "only when it gains views" } else { "totals change only" })
 }
 
 test "a day that has begun to close takes no view, even if the clock goes back" {
@@ -151,6 +202,8 @@ test "neither the order of views nor any step of closing changes a report" (draw
   expect all_answers(backward) == answers
 
   while traffic.days.all_by(it => it.closing.index).limit(1).keys() is [due] {
+    expect broken_rule_after(traffic, noon + 999h, after => after.close_some(due, step_size: 1))
+      == ""
     traffic.close_some(due, step_size: 1)
     expect all_answers(traffic) == answers
   }
