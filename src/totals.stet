@@ -1,9 +1,10 @@
 // What's kept of a closed day. Each view is counted at every level of detail, so that a report
 // reads one row for each thing that it has to tell apart, and no more.
 import time { Date }
+import ./sketch { Register }
 import ./source { Channel, Source }
 import ./tally { Tally }
-import ./visits { Trail }
+import ./visits { CountedView, Part, Trail }
 
 // A case's name is part of the stored keys, so don't rename one.
 pub table Detail  | has_page: Bool | has_source: Bool {
@@ -31,15 +32,96 @@ pub fn add_trail(
   visitor: u64,
   trail: Trail,
 ) {
-  for view in trail.counted_views() {
-    for detail in Detail.all {
-      page = if detail.has_page { view.page } else { "" }
-      name = if detail.has_source { view.source.name[..] } else { "" }
-      channel = if detail.has_source { view.source.channel.name } else { "" }
-      key: TotalKey = (site_id, date, detail.name, page, name, channel)
-      totals.get_or_insert_by(key, () => Tally()).count(visitor, view.part)
+  claim every key: TotalKey {
+    (totals.get(key)?.views else 0)
+      == ((old totals).get(key)?.views else 0)
+        + trail.counted_views().count(view => is_about(key, site_id, date, view))
+  }
+
+  views = trail.counted_views()
+  for at, view in views {
+    invariant every key: TotalKey {
+      (totals.get(key)?.views else 0)
+        == ((old totals).get(key)?.views else 0)
+          + views[..at].count(each => is_about(key, site_id, date, each))
+    }
+
+    add_view(edit totals, site_id, date, visitor, view)
+  }
+}
+
+fn add_view(
+  edit totals: Map<TotalKey, Tally>,
+  site_id: Str,
+  date: Date,
+  visitor: u64,
+  view: CountedView,
+) {
+  // It's counted once in each total that's about it, and in no other.
+  claim every key: TotalKey {
+    if is_about(key, site_id, date, view) {
+      totals.get(key) is some(total)
+        and has_counted(total, (old totals).get(key), visitor, view.part)
+    } else {
+      identical(totals.get(key), (old totals).get(key))
     }
   }
+
+  for at, detail in Detail.all {
+    invariant every other: TotalKey {
+      if is_about(other, site_id, date, view) and position_of(other.2) < at {
+        totals.get(other) is some(total)
+          and has_counted(total, (old totals).get(other), visitor, view.part)
+      } else {
+        identical(totals.get(other), (old totals).get(other))
+      }
+    }
+
+    page = if detail.has_page { view.page } else { "" }
+    name = if detail.has_source { view.source.name[..] } else { "" }
+    channel = if detail.has_source { view.source.channel.name } else { "" }
+    key: TotalKey = (site_id, date, detail.name, page, name, channel)
+    prove is_about(key, site_id, date, view) and position_of(key.2) == at by { cases detail }
+    prove every other: TotalKey {
+      if is_about(other, site_id, date, view) and position_of(other.2) == at { other == key }
+    } by {
+      cases detail
+    }
+
+    totals.get_or_insert_by(key, () => Tally()).count(visitor, view.part)
+  }
+}
+
+// This spells out the stored keys, which saved totals depend on.
+spec fn is_about(key: TotalKey, site_id: Str, date: Date, view: CountedView) -> Bool {
+  (has_no_page, has_its_page) = (key.3 == "", key.3 == view.page)
+  has_no_source = key.4 == "" and key.5 == ""
+  has_its_source = key.4 == view.source.name and key.5 == view.source.channel.name
+  key.0 == site_id
+    and key.1 == date
+    and ((key.2 == "whole_day" and has_no_page and has_no_source)
+      or (key.2 == "page" and has_its_page and has_no_source)
+      or (key.2 == "source" and has_no_page and has_its_source)
+      or (key.2 == "page_and_source" and has_its_page and has_its_source))
+}
+
+spec fn position_of(detail_name: Str) -> Int {
+  match detail_name {
+    "whole_day" => 0
+    "page" => 1
+    "source" => 2
+    else => 3
+  }
+}
+
+spec fn has_counted(total: Tally, before: Tally?, visitor: u64, part: Part) -> Bool {
+  total.views == (before?.views else 0) + 1
+    and total.visits == (before?.visits else 0) + Int(part != :later)
+    and total.bounces == (before?.bounces else 0) + Int(part == :bounce)
+    and every register: Register {
+      total.rank(register)
+        == max(before?.rank(register) else 0, sketch.rank_from(visitor, register))
+    }
 }
 
 pub fn is_whole_day(key: TotalKey) -> Bool { key.2 == Detail.whole_day.name }
