@@ -60,6 +60,12 @@ pub check Sender { pub site_id: Text, pub site: Site }
 
 // A site's key says which site it's for, so it can't name another.
 pub fn sender(state: State, all: Members, caller: SignedIn<Text>) -> Sender {
+  claim succeeds == (api_keys.team_of(all, caller) is some(id) and state.sites.row(id) is not none)
+  claim if succeeds {
+    api_keys.team_of(all, caller) == result.site_id
+      and state.sites.row(result.site_id) == result.site
+  }
+
   site_id = api_keys.team_of(all, caller) else fail error.new(401, code: "key_revoked")
   site = error.found(state.sites.get(site_id))
   Sender { site_id, site }

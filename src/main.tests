@@ -1,9 +1,13 @@
 // Tests of every route at once. They find a new route by themselves.
+import error
 import json
 import server/access_test { Customer }
+import server/http { Request, Response, SignedIn }
 import server/request_search
-import server/scenarios { TestClient, anonymous }
+import server/scenarios { TestClient, anonymous, checkpoint }
 import server/two_worlds
+import server/verbs { Verbs }
+import ./intake { SentView }
 import ./scenes { add_server, add_site, log_in, post_views, sign_up, view_of, with_server }
 import ./traffic { Quotas }
 
@@ -56,5 +60,58 @@ test "nobody else can tell that Ann has a site" with scenarios {
       outsiders: [bo, anonymous()],
       () => ann.post("/sites", `{"domain":"secret.example"}`),
     )
+  })
+}
+
+// A route that someone might add, which trusts its path to say whose views these are.
+fn post_carelessly(caller: SignedIn<Text>, request: Request, site_id: Str) -> Response {
+  database.write(request, caller, (state, tx) => {
+    site = error.found(state.sites.get(site_id))
+    sent = SentView { visitor: "a", url: "/", referrer: none, at: none }
+    arrival = intake.prepare(sent, site, site.calendar(), tx.now) catch _ { panic("it's valid") }
+    _ = state.traffic.record(site_id, [arrival], tx.now)
+    http.empty(204)
+  })
+}
+
+fn add_careless_routes(edit router: http.Router<Text>) {
+  add_routes(edit router)
+  router.write("POST /by-member/:site_id", post_carelessly)
+  router.with(http.Options { caller_kinds: ["team_key"] }, group => {
+    group.write("POST /by-key/:site_id", post_carelessly)
+  })
+}
+
+fn serve_carelessly() {
+  with saved_state.Store = saved_state_disk.open(database) {
+    http.serve(
+      "127.0.0.1",
+      scenarios.port,
+      http.Config {},
+      sign_in,
+      http.coded_errors,
+      add_careless_routes,
+      store: database.upkeep(),
+    )
+  }
+}
+
+fn careless_main() -> u8 {
+  serve_carelessly() catch _ { return 1 }
+  0
+}
+
+test "the rules refuse views from anyone but the site's own key, whatever the route"
+    with scenarios {
+  scenarios.run(careless_main, () => {
+    ann = sign_up("ann")
+    (site, other_site) = (add_site(ann), add_site(ann))
+    (id, since) = (site.trim_prefix("/sites/"), checkpoint())
+    server = add_server(ann, site)
+    expect ann.post("/by-member/{id}", "").status() == 500
+    expect add_server(ann, other_site).post("/by-key/{id}", "").status() == 500
+    expect since.was_logged("own keys adds views")
+    expect server.post("/by-key/{id}", "").status() == 204
+    expect ann.get("{site}/report").int_at("total.views") == 1
   })
 }

@@ -48,12 +48,22 @@ pub fn State.remove_member(edit self, edit tx: Tx, _member_id: Str) {
   _ = @guests.remove_range_by(it => it.member, :exactly(tx.user_id))
 }
 
+// The library names a key's caller "key:" and its id, and no member has such an id.
+fn is_made_by_key_of(tx: Tx, site_id: Str) -> Bool {
+  key_id = tx.caller_id.strip_prefix("key:") else return false
+  api_keys.list(tx.members, :team(site_id)).any(key => key.id == key_id and not key.revoked)
+}
+
 pub State is saved_state.Stored {
   keeps_members = true
 
   fn rules(before: State, after: State, edit tx: Tx) {
     State { sites, guests, traffic } = after  // A new table won't compile until it's listed here.
     traffic.guard_rules(before.traffic, edit tx)
+    tx.guard_rule(
+      "only one of a site's own keys adds views to it",
+      traffic.all_sites_with_new_views(before.traffic, site_id => is_made_by_key_of(tx, site_id)),
+    )
 
     only_by_owner = sites.all_changes(before.sites, (_, old_site, new_site) => {
       match (old_site, new_site) {

@@ -195,6 +195,13 @@ pub fn Traffic.each_total(
   for row in rows { take_in(row.key(), row.value()) }
 }
 
+// Whether `rule` is true of each site that has gained views since `before`.
+pub fn Traffic.all_sites_with_new_views(self, before: Traffic, rule: fn(Str) -> Bool) -> Bool {
+  @days.all_changes(before.days, ((site_id, _), old_day, new_day) => {
+    (new_day?.views else 0) <= (old_day?.views else 0) or rule(site_id)
+  })
+}
+
 // The rules for a change from `before` to this. They leave out the sites that were discarded.
 pub fn Traffic.guard_rules(self, before: Traffic, edit tx: Tx) {
   Traffic { days: _, trails: _, totals: _, discarded: _ } = self  // A new table needs rules too.

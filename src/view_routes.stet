@@ -1,11 +1,14 @@
 // The route to which a site's servers post its page views.
 import json { Json }
+import server/api_keys
 import server/http { Request, Response, SignedIn }
+import server/saved_state { Tx }
 import server/verbs { Verbs }
 import ./access
 import ./intake { Arrival, Refusal, SentView }
 import ./site { Site }
-import ./state { database }
+import ./state { State, database }
+import ./traffic { Traffic }
 
 pub fn add_routes(edit router: http.Router<Text>) {
   router.with(http.Options { caller_kinds: ["team_key"], max_body: 4 << 20 }, group => {
@@ -28,19 +31,30 @@ fn post(caller: SignedIn<Text>, request: Request, batch: Batch) -> Response {
   (site, now) = (copy sender.site, Clock.now())
   prepared = request.compute(() => prepare(batch.views, site, now))
   database.write(request, caller, (state, tx) => {
-    // The key may have been revoked, or the site deleted, while the views were prepared.
-    site_id = access.sender(state, tx.members, caller).site_id
-    outcomes = state.traffic.record(site_id, prepared.arrivals, tx.now)
-    var refused = prepared.refused
-    for at, outcome in outcomes {
-      if outcome is some(reason) {
-        refused.push(Refused { index: prepared.indexes[at], reason })
-      }
-    }
-
-    refused.sort_by(each => each.index)
-    http.json_of(200, Receipt { accepted: outcomes.count(outcome => outcome is none), refused })
+    http.json_of(200, save(edit state, tx, caller, prepared))
   })
+}
+
+fn save(edit state: State, tx: Tx, caller: SignedIn<Text>, prepared: Prepared) -> Receipt {
+  // Views go only to the site whose key sent them, and only once.
+  claim before Traffic.record(_, to_site, _, _, _) {
+    api_keys.team_of(tx.members, caller) == to_site
+  }
+
+  claim Traffic.record.calls.size <= 1
+
+  // The key may have been revoked, or the site deleted, while the views were prepared.
+  site_id = access.sender(state, tx.members, caller).site_id
+  outcomes = state.traffic.record(site_id, prepared.arrivals, tx.now)
+  var refused = prepared.refused
+  for at, outcome in outcomes {
+    if outcome is some(reason) {
+      refused.push(Refused { index: prepared.indexes[at], reason })
+    }
+  }
+
+  refused.sort_by(each => each.index)
+  Receipt { accepted: outcomes.count(outcome => outcome is none), refused }
 }
 
 fn prepare(views: [SentView], site: Site, now: Moment) -> Prepared {
