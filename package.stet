@@ -6,4 +6,8 @@ limits src/main.stet
   may read $BACKUP_SENT
   // `including` lets an operator link a subfolder to another disk, which they name in MORE_DATA.
   may edit ($DATA or data) including $MORE_DATA
+  // Traffic goes in by one route and out by one, and each checks its caller.
   only src/view_routes may use src/traffic.Traffic.record
+  only src/report may use src/traffic.Traffic.each_trail, src/traffic.Traffic.each_total
+  only src/report, src/report_routes may use src/traffic.Traffic.days_between
+  only src/report_routes may use src/report.answer

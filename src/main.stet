@@ -13,6 +13,7 @@ import server/saved_state_disk
 import ./accounts
 import ./guest_routes
 import ./key_routes
+import ./privacy
 import ./report_routes
 import ./site_routes
 import ./state { State, database }
@@ -29,9 +30,7 @@ fn add_routes(edit router: http.Router<Text>) {
   key_routes.add_routes(edit router)
   view_routes.add_routes(edit router)
   report_routes.add_routes(edit router)
-  router.background(
-    () => jobs.when_due(database, s => s.traffic.days.times(it => it.closing), close_day)
-  )
+  router.background(() => jobs.when_due(database, s => s.traffic.closing_times(), close_day))
   router.background(
     () => jobs.when_due(database, s => s.traffic.discarded.times(it => it.purging), purge_site)
   )

@@ -8,7 +8,9 @@ import server/scenarios { TestClient, anonymous, checkpoint }
 import server/two_worlds
 import server/verbs { Verbs }
 import ./intake { SentView }
-import ./scenes { add_server, add_site, log_in, post_views, sign_up, view_of, with_server }
+import ./scenes {
+  add_server, add_site, log_in, post_views, set_clock, sign_up, view_of, with_server,
+}
 import ./traffic { Quotas }
 
 // In the day for which its keys are kept, a server may send two days' views, one at a time.
@@ -60,6 +62,42 @@ test "nobody else can tell that Ann has a site" with scenarios {
       outsiders: [bo, anonymous()],
       () => ann.post("/sites", `{"domain":"secret.example"}`),
     )
+  })
+}
+
+test "nobody else can tell what traffic Ann's site has had, while its day is open or after"
+    with scenarios {
+  set_time_limit(5m)
+  has_closed = each(false, true)
+  two_worlds.run(with_server, worlds => {
+    (ann, bo, former) = (sign_up("ann"), sign_up("bo"), sign_up("former"))
+
+    // Bo has a site with the same domain, and is a guest of another of Ann's.
+    (secret_site, shared_site, his_site) = (add_site(ann), add_site(ann), add_site(bo))
+    _ = invite(ann, shared_site, "bo")
+    _ = ann.delete("{secret_site}/guests/{invite(ann, secret_site, "former")}")
+    (her_server, his_server) = (add_server(ann, secret_site), add_server(bo, his_site))
+    common = view_of("a", "01T08:00", "/common", "https://friend.example")
+    _ = post_views(add_server(ann, shared_site), [common])
+
+    // Bo's server then sends one of the same views, under the same idempotency key.
+    views = [common, view_of("b", "01T08:00", "/secret")]
+    _ = worlds.secretly(
+      owner: ann,
+      outsiders: [bo, his_server, former, anonymous()],
+      () => post_views(her_server.with_header("idempotency-key", "k"), views),
+    )
+    expect post_views(his_server.with_header("idempotency-key", "k"), [common]).int_at("accepted")
+      == 1
+
+    if has_closed { set_clock("03T00:00") }
+    for site in [secret_site, shared_site, his_site] {
+      worlds.also_get(
+        ["by=date", "by=page", "by=source&page=/common", "from=2028-01-01"].map(
+          query => "{site}/report?{query}"
+        )
+      )
+    }
   })
 }
 

@@ -10,7 +10,7 @@ import ./address
 import ./report { Grouping, Question, Report }
 import ./site { Site }
 import ./source { Channel, source_name }
-import ./state { database }
+import ./state { State, database }
 
 const usual_days = 30
 
@@ -21,9 +21,9 @@ pub fn add_routes(edit router: http.Router<Text>) {
   })
 }
 
-type RowLimit = Int where 1 <= it <= 1_000
+pub type RowLimit = Int where 1 <= it <= 1_000
 
-data Wanted is http.Query {
+pub data Wanted is http.Query {
   from: Date?,
   to: Date?,
   page: Text?,
@@ -34,7 +34,7 @@ data Wanted is http.Query {
   limit: RowLimit = 100,
 }
 
-data ReportResponse is Json {
+pub data ReportResponse is Json {
   from: Date,
   to: Date,
   is_final: Bool,  // Every day in the range has closed.
@@ -43,17 +43,28 @@ data ReportResponse is Json {
 
 fn show(caller: SignedIn<Text>, request: Request, site_id: Str, wanted: Wanted) -> ReportResponse {
   now = Clock.now()
-  database.read(request, state => {
-    viewer = access.viewer(state, caller, site_id)
-    question = question_of(wanted, viewer.site, now)
-    Question { from, to, .. } = question
-    is_final = viewer.site.calendar().closes_at(to) is some(at)
-      and at <= now
-      and state.traffic.days_between(viewer.site_id, from, to)
-        .all((_, day) => day.closing_steps > 0)
-    found = report.answer(state.traffic, viewer.site_id, question, wanted.offset, wanted.limit)
-    ReportResponse { from, to, is_final, report: Flat(found) }
-  })
+  database.read(request, state => response_for(state, caller, site_id, wanted, now))
+}
+
+// privacy.stet covers this function and not the handler, so put any new logic here.
+pub fn response_for(
+  state: State,
+  caller: SignedIn<Text>,
+  site_id: Str,
+  wanted: Wanted,
+  now: Moment,
+) -> ReportResponse {
+  // It asks only about the site that the caller was checked for.
+  claim before report.answer(_, asked, _, _, _) { asked == site_id }
+
+  viewer = access.viewer(state, caller, site_id)
+  question = question_of(wanted, viewer.site, now)
+  Question { from, to, .. } = question
+  is_final = viewer.site.calendar().closes_at(to) is some(at)
+    and at <= now
+    and state.traffic.days_between(viewer.site_id, from, to).all((_, day) => day.closing_steps > 0)
+  found = report.answer(state.traffic, viewer.site_id, question, wanted.offset, wanted.limit)
+  ReportResponse { from, to, is_final, report: Flat(found) }
 }
 
 // Filters are cleaned as views are, so any spelling of a page finds it.

@@ -16,9 +16,9 @@ pub fn add_routes(edit router: http.Router<Text>) {
   router.write("DELETE /sites/:site_id", delete)
 }
 
-data SiteResponse is Json { id: Text, domain: Text, time_zone: Text, role: Role }
+pub data SiteResponse is Json { id: Text, domain: Text, time_zone: Text, role: Role }
 
-fn response_for(state: State, caller: SignedIn<Text>, site_id: Str) -> SiteResponse {
+pub fn response_for(state: State, caller: SignedIn<Text>, site_id: Str) -> SiteResponse {
   viewer = access.viewer(state, caller, site_id)
   SiteResponse {
     id: site_id,

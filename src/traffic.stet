@@ -1,4 +1,5 @@
-// The stored traffic of every site. Only this module edits it.
+// The stored traffic of every site. Only this module edits it, and package.stet says which others
+// may read its figures.
 //
 // An open day is a trail of visits for each visitor. Closing it moves those into its totals, a few
 // at a time. A report adds up both, so it's the same before, during and after.
@@ -60,7 +61,7 @@ pub DiscardedIndexes is store.Indexes<Text, Discarded> {
 }
 
 pub type Traffic {
-  pub readonly days: store.Table<DayKey, Day, store.InMemory, DayIndexes> = store.Table(),
+  days: store.Table<DayKey, Day, store.InMemory, DayIndexes> = store.Table(),
   trails: store.Table<TrailKey, Trail> = store.Table(),
   totals: store.Table<TotalKey, Tally, store.OnDisk> = store.Table(),
   pub readonly discarded: store.Table<Text, Discarded, store.InMemory, DiscardedIndexes> =
@@ -122,6 +123,8 @@ fn admit(edit day: Day, edit trail: Trail, view: View, now: Moment, quotas: Quot
   trail.add(view)
   none
 }
+
+pub fn Traffic.closing_times(self) -> store.Times<DayKey> { @days.times(it => it.closing) }
 
 // Moves some of a day's trails into its totals. The day is due again if any are left.
 pub fn Traffic.close_some(edit self, key: DayKey, step_size: Int = usual_step_size) {
