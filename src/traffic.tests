@@ -223,7 +223,11 @@ test "purging removes all of a site's rows, and no other site's" (drawn: List<Dr
   sizes = [traffic.days.size(), traffic.trails.size(), traffic.totals.size()]
   answers = all_answers(traffic)
   traffic.discard("s2", noon)
-  while traffic.discarded.has("s2") { traffic.purge_some("s2", step_size: 2) }
+  while traffic.discarded.has("s2") {
+    expect broken_rule_after(traffic, noon, after => after.purge_some("s2", step_size: 2)) == ""
+    traffic.purge_some("s2", step_size: 2)
+  }
+
   expect [traffic.days.size() * 2, traffic.trails.size() * 2, traffic.totals.size() * 2] == sizes
   expect all_answers(traffic) == answers
 }
