@@ -9,6 +9,10 @@
   exactly one view.
 - **Is a query part of a page?** Here it isn't, since queries often hold tokens and email addresses.
   So a site whose pages differ only by `?id=` has to send other addresses for them.
+- **Does a day with no views stay closed if the server's clock is set back?** Here it doesn't. Nothing
+  is saved for such a day, so only the clock says that it has closed, and it takes views again. A day
+  that had views stays closed. Saving the latest time instead would let a clock that once ran fast
+  refuse every site's views until that time came.
 
 ## What must always hold
 1. Every view that was accepted is counted once, in exactly one visit, even after a crash.
@@ -43,6 +47,7 @@
   was removed for a day longer, as a day closes or a site is deleted. Backups aren't erased.
 - Rows by page are ranked by views, and the others by visits, except that dates are in order. A day
   with no matching views has no row. `bounce_rate` is null where there were no visits.
+- A day with no views is final a minute after it closes, since its first view may still be being saved.
 - A report that would take over a minute or 1 GiB is refused, so ask for fewer days.
 - An invitation takes effect at once, and lasts until the guest is removed or leaves. An owner can
   tell from it whether a name is a member's.

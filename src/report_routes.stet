@@ -5,14 +5,18 @@ import json { Json }
 import time { Date }
 import server/http { Request, SignedIn }
 import server/verbs { Verbs }
-import ./access
+import ./access { Viewer }
 import ./address
 import ./report { Grouping, Question, Report }
 import ./site { Site }
 import ./source { Channel, source_name }
 import ./state { State, database }
+import ./traffic { Traffic }
 
 const usual_days = 30
+
+// Twice the time for which a request may run.
+const longest_save = 1m
 
 pub fn add_routes(edit router: http.Router<Text>) {
   // A day may have a million different pages to rank.
@@ -60,11 +64,23 @@ pub fn response_for(
   viewer = access.viewer(state, caller, site_id)
   question = question_of(wanted, viewer.site, now)
   Question { from, to, .. } = question
-  is_final = viewer.site.calendar().closes_at(to) is some(at)
-    and at <= now
-    and state.traffic.days_between(viewer.site_id, from, to).all((_, day) => day.closing_steps > 0)
-  found = report.answer(state.traffic, viewer.site_id, question, wanted.offset, wanted.limit)
-  ReportResponse { from, to, is_final, report: Flat(found) }
+  ReportResponse {
+    from,
+    to,
+    is_final: is_final(state.traffic, viewer, from, to, now),
+    report: Flat(
+      report.answer(state.traffic, viewer.site_id, question, wanted.offset, wanted.limit)
+    ),
+  }
+}
+
+fn is_final(traffic: Traffic, viewer: Viewer, from: Date, to: Date, now: Moment) -> Bool {
+  closes_at = viewer.site.calendar().closes_at(to) else return false
+  days = traffic.days_between(viewer.site_id, from, to)
+
+  // A day with no views has no row to close, and its first view may be being saved right now.
+  settled_at = if days.has((viewer.site_id, to)) { closes_at } else { closes_at + longest_save }
+  settled_at <= now and days.all((_, day) => day.closing_steps > 0)
 }
 
 // Filters are cleaned as views are, so any spelling of a page finds it.

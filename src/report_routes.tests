@@ -1,4 +1,5 @@
-import server/scenarios { Reply, TestClient, becomes_true, move_clock, wait }
+import tasks
+import server/scenarios { Reply, TestClient, becomes_true, move_clock, set_disk_fault, wait }
 import ./scenes {
   add_server, add_site, post_views, rows_of, set_clock, sign_up, total_of, view_of, with_server,
 }
@@ -156,6 +157,46 @@ test "a day takes late views until 24 hours after it ends in its time zone, and 
     set_clock(closing)
     expect post_views(server, views).text_at("refused.0.reason") == "day_closed"
     expect ann.get(path).json_at("is_final") == "true" and total_of(ann.get(path)) == "2 1 0 ~1"
+  })
+}
+
+test "a report isn't final while a view that came just in time is being saved" {
+  is_first_view = each(false, true)
+  with_server(() => {
+    ann = sign_up("ann")
+    site = add_site(ann)
+    (server, path) = (add_server(ann, site), "{site}/report?to=2027-03-01")
+    views = [view_of("a", "01T08:00")]
+    if not is_first_view { _ = post_views(server, views) }
+    set_clock("02T23:59")
+    wait(55s)
+
+    // The day closes in 2 s, and a save takes 5.
+    set_disk_fault(:slow(5s))
+    (receipt, meanwhile) = tasks.all(
+      () => post_views(server, views),
+      () => {
+        wait(3s)
+        ann.get(path)
+      },
+    )
+
+    set_disk_fault(:ok)
+    expect receipt.int_at("accepted") == 1
+    expect becomes_true(2m, () => ann.get(path).json_at("is_final") == "true")
+    expect total_of(meanwhile) != total_of(ann.get(path))
+    expect meanwhile.json_at("is_final") == "false"
+  })
+}
+
+test "a day with no views is final a minute after it closes" {
+  with_server(() => {
+    ann = sign_up("ann")
+    path = "{add_site(ann)}/report?to=2027-03-01"
+    set_clock("03T00:00")
+    expect ann.get(path).json_at("is_final") == "false"
+    set_clock("03T00:01")
+    expect ann.get(path).json_at("is_final") == "true"
   })
 }
 
