@@ -4,7 +4,7 @@ import ./scenes { sign_up, with_server }
 test "an old session needs the password to delete the account" with scenarios {
   with_server(() => {
     ann = sign_up("ann")
-    wait(day)
+    wait(each(11m, day))
     expect ann.delete("/me").status() == 403
     expect ann.call("DELETE", "/me", `{"password":"ann password"}`).status() == 204
   })

@@ -26,8 +26,22 @@ test "an old session needs the password to create a key" {
   with_server(() => {
     ann = sign_up("ann")
     site = add_site(ann)
-    wait(day)
+    wait(9m)
+    expect ann.post("{site}/keys", `{"label":"web"}`).status() == 201
+    wait(each(2m, day))
     expect ann.post("{site}/keys", `{"label":"web"}`).status() == 403
     expect ann.post("{site}/keys", `{"label":"web","password":"ann password"}`).status() == 201
+  })
+}
+
+test "a site has at most 100 keys" {
+  with_server(() => {
+    ann = sign_up("ann")
+    site = add_site(ann)
+    for _ in 0..100 {
+      expect ann.post("{site}/keys", `{"label":"web"}`).status() == 201
+    }
+
+    expect ann.post("{site}/keys", `{"label":"web"}`).status() == 409
   })
 }

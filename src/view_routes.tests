@@ -24,6 +24,23 @@ test "each view of a batch is accepted or refused by itself" {
   })
 }
 
+test "a view that's refused as it's saved is named by its place in the batch" {
+  with_server(() => {
+    ann = sign_up("ann")
+    reply = post_views(add_server(ann, add_site(ann)), [
+      view_of("", "01T08:00"),
+      view_of("a", "01T08:00", "nowhere"),
+      view_of("a", "01T08:00", "/{"a".repeat(2_048)}"),
+      view_of("a", "01T08:00"),
+      `{"visitor":"a","url":"/","at":"2027-02-27T12:00:00Z"}`,
+    ])
+
+    expect reply.json_at("refused")
+      == `[{"index":0,"reason":"bad_visitor"},{"index":1,"reason":"bad_address"},`
+        + `{"index":2,"reason":"address_too_long"},{"index":4,"reason":"day_closed"}]`
+  })
+}
+
 test "a batch has 1 to 1,000 well-formed views" {
   with_server(() => {
     ann = sign_up("ann")

@@ -8,9 +8,11 @@ const batch_size = 1_000
 const day_size = 1_000_000
 
 fn batch_from(first: Int, at: Moment) -> Batch {
+  // The first batch is nearly the 4 MiB that one may be.
+  query = if first == 0 { "?{"q".repeat(4_000)}" } else { "" }
   views = List.filled_by(batch_size, i => {
     n = first + i
-    View { visitor: "v{n}", url: "/page/{n}", referrer: "https://site{n}.example/", at }
+    View { visitor: "v{n}", url: "/page/{n}{query}", referrer: "https://site{n}.example/", at }
   })
 
   Batch { views }
