@@ -59,6 +59,12 @@ pub State is saved_state.Stored {
 
   fn rules(before: State, after: State, edit tx: Tx) {
     State { sites, guests, traffic } = after  // A new table won't compile until it's listed here.
+    kept_days_closed = tx.keeps_rule(
+      "a day's closing time never moves, and it never reopens",
+      traffic.keeps_days_closed(before.traffic),
+    )
+    proved require kept_days_closed
+
     traffic.guard_rules(before.traffic, edit tx)
     tx.guard_rule(
       "only one of a site's own keys adds views to it",

@@ -80,9 +80,19 @@ pub fn Traffic.record(
   now: Moment,
   quotas: Quotas = Quotas {},
 ) -> List<Refusal?> {
+  claim result.size == arrivals.size
+  claim every key: DayKey {
+    if (old @days).row(key) is some(was) { @days.row(key) is some(day) and day.may_follow(was) }
+  }
+
   // Each row is read and written once, however many of these views it gets.
   var days = Map<Date, Day>(), trails = Map<(Date, u64), Trail>(), outcomes = List<Refusal?>()
-  for arrival in arrivals {
+  for at, arrival in arrivals {
+    invariant outcomes.size == at
+    invariant every changed, now_is in days {
+      if @days.row((site_id, changed)) is some(was) { now_is.may_follow(was) }
+    }
+
     Arrival { date, closes_at, visitor, view } = arrival
     edit day = days.get_or_insert_by(date, () => @days.get((site_id, date)) else Day { closes_at })
     edit trail = trails.get_or_insert_by(
@@ -93,6 +103,12 @@ pub fn Traffic.record(
   }
 
   for date, day in days {
+    invariant every key: DayKey {
+      if (old @days).row(key) is some(was) {
+        @days.row(key) is some(saved) and saved.may_follow(was)
+      }
+    }
+
     if day.views > 0 { @days.put((site_id, date), day) }
   }
 
@@ -108,6 +124,7 @@ fn admit(edit day: Day, edit trail: Trail, view: View, now: Moment, quotas: Quot
   spec added = if result is none { 1 } else { 0 }
   claim day.views == (old day).views + added
   claim trail.view_count() == (old trail).view_count() + added
+  claim day == Day { ..old day, views: day.views }
   claim if result is not none { day == old day and identical(trail, old trail) }
 
   // It's accepted exactly when its day is open and has room for it.
@@ -205,7 +222,21 @@ pub fn Traffic.all_sites_with_new_views(self, before: Traffic, rule: fn(Str) -> 
   })
 }
 
-// The rules for a change from `before` to this. They leave out the sites that were discarded.
+pub fn Traffic.keeps_days_closed(self, before: Traffic) -> Bool {
+  @days.all_changes(before.days, (_, old_day, new_day) => {
+    (some(was), some(day)) = (old_day, new_day) else return true
+    day.may_follow(was)
+  })
+}
+
+// A day keeps its closing time. Once it has begun to close, it stays closed with the same views.
+fn Day.may_follow(self, was: Day) -> Bool {
+  @closes_at == was.closes_at
+    and @closing_steps >= was.closing_steps
+    and (was.closing_steps == 0 or @views == was.views)
+}
+
+// The other rules for a change from `before` to this. They leave out discarded sites.
 pub fn Traffic.guard_rules(self, before: Traffic, edit tx: Tx) {
   Traffic { days: _, trails: _, totals: _, discarded: _ } = self  // A new table needs rules too.
   @guard_days(before, edit tx)
@@ -223,13 +254,6 @@ fn Traffic.guard_days(self, before: Traffic, edit tx: Tx) {
   })
 
   tx.guard_rule("a day gains views only while it's open, and never loses any", only_while_open)
-
-  stays_closed = @days.all_changes(before.days, (_, old_day, new_day) => {
-    (some(was), some(day)) = (old_day, new_day) else return true
-    day.closes_at == was.closes_at and day.closing_steps >= was.closing_steps
-  })
-
-  tx.guard_rule("a day's closing time never moves, and it never reopens", stays_closed)
 
   closes_on_time = @days.all_changes(before.days, (_, old_day, new_day) => {
     day = new_day else return true

@@ -1,6 +1,7 @@
 import json
 import ./report { Grouping, Question }
 import ./source { Channel, Source }
+import ./state { State }
 import ./visits { Part }
 
 const date = Date.from_day_number(0)
@@ -64,13 +65,21 @@ fn Traffic.edit_day(edit self, make_edit: fn(edit Day)) {
   expect @days.update(("s", date), make_edit)
 }
 
+// Returns the rule of the whole State that this edit breaks, or "".
+fn broken_state_rule(make_edit: fn(edit Day)) -> Text {
+  before = State { traffic: half_closed() }
+  var after = copy before, tx = saved_state.fake_tx("", noon)
+  after.traffic.edit_day(make_edit)
+  saved_state.run_rules(before, after, edit tx)
+  tx.broken_rule.map(rule => "{rule.text()}") else ""
+}
+
 test "the rules refuse to reopen a day, or to move its closing time" {
   shift = each(-1ms, 1ms)
-  expect broken_rule(noon, traffic => traffic.edit_day(day => day.closes_at += shift))
-    .contains("never moves")
-  expect broken_rule_after(half_closed(), noon, traffic => {
-    traffic.edit_day(day => day.closing_steps = 0)
-  }).contains("never reopens")
+  expect broken_state_rule(day => day.closes_at += shift).contains("never moves")
+  expect broken_state_rule(day => day.closing_steps = 0).contains("never reopens")
+  expect broken_state_rule(day => day.views += 1).contains("never reopens")
+  expect broken_state_rule(day => day.closing_steps += 1) == ""
 }
 
 test "the rules refuse to close a day early, but let it finish if the clock goes back" {
