@@ -81,11 +81,9 @@ fn add_view(
     name = if detail.has_source { view.source.name[..] } else { "" }
     channel = if detail.has_source { view.source.channel.name } else { "" }
     key: TotalKey = (site_id, date, detail.name, page, name, channel)
-    prove is_about(key, site_id, date, view) and position_of(key.2) == at by { cases detail }
+    prove is_about(key, site_id, date, view) and position_of(key.2) == at
     prove every other: TotalKey {
       if is_about(other, site_id, date, view) and position_of(other.2) == at { other == key }
-    } by {
-      cases detail
     }
 
     totals.get_or_insert_by(key, () => Tally()).count(visitor, view.part)

@@ -87,8 +87,7 @@ pub fn Traffic.record(
 
   // Each row is read and written once, however many of these views it gets.
   var days = Map<Date, Day>(), trails = Map<(Date, u64), Trail>(), outcomes = List<Refusal?>()
-  for at, arrival in arrivals {
-    invariant outcomes.size == at
+  for arrival in arrivals {
     invariant every changed, now_is in days {
       if @days.row((site_id, changed)) is some(was) { now_is.may_follow(was) }
     }
@@ -103,12 +102,6 @@ pub fn Traffic.record(
   }
 
   for date, day in days {
-    invariant every key: DayKey {
-      if (old @days).row(key) is some(was) {
-        @days.row(key) is some(saved) and saved.may_follow(was)
-      }
-    }
-
     if day.views > 0 { @days.put((site_id, date), day) }
   }
 

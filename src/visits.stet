@@ -139,6 +139,8 @@ pub fn Trail.add(edit self, take view: View) {
     invariant @visits.size - count_near(@visits, time) == before.size - count_near(before, time)
     invariant count_far_bounces(@visits, time) == count_far_bounces(before, time)
     invariant (views_in(joined) == 1) == (@visits.size == before.size)
+
+    // Each page's views are in the visits that are left, or else in the joined one.
     invariant every page: Text {
       views_of(@visits, page) + joined.views_of(page)
         == views_of(before, page) + Int((old view).page == page)
@@ -162,7 +164,6 @@ pub fn Trail.add(edit self, take view: View) {
   prove count_far_bounces(@visits, time) == count_bounces(@visits)
   prove spans(joined, old view, before)
   @visits.insert(at, joined)
-  prove spans(@visits[at], old view, before)
 }
 
 fn join(take one: Visit, take other: Visit) -> Visit {
