@@ -38,7 +38,8 @@
 - A visit that goes on after a long pause or midnight is a new one, usually from `(internal)`.
 - A visit's entry is its earliest view. In a tie, the channel that README.md lists first wins, and
   then the page and the source's name, in the order of their bytes.
-- Two identical views are two views. Only an idempotency key marks a repeat.
+- Two identical views are two views. Only an idempotency key marks a repeat. A site's key may use
+  2,000,000 of those in 24 hours, and then gets 429.
 - A view may be dated up to 5 minutes ahead of the server's clock.
 - A visitor's ID has 1 to 256 bytes, and a cleaned page up to 2,048.
 - A member has at most 100 sites. A site has at most 100 guests, 100 keys and 1,000,000 views a day,
