@@ -44,6 +44,8 @@
 - A visitor's ID has 1 to 256 bytes, and a cleaned page up to 2,048.
 - A member has at most 100 sites. A site has at most 100 guests, 100 keys and 1,000,000 views a day,
   and 1,000 a day from one visitor.
+- While half of the server's memory is in use, every site's views get 507. The rest is kept for
+  reports and for closing days, which frees it.
 - An open day keeps a hash of each ID, under a secret of the site's. The store's files can hold what
   was removed for a day longer, as a day closes or a site is deleted. Backups aren't erased.
 - Rows by page are ranked by views, and the others by visits, except that dates are in order. A day

@@ -1,5 +1,7 @@
 // The route to which a site's servers post its page views.
+import error
 import json { Json }
+import runtime
 import server/api_keys
 import server/http { Request, Response, SignedIn }
 import server/saved_state { Tx }
@@ -30,9 +32,23 @@ fn post(caller: SignedIn<Text>, request: Request, batch: Batch) -> Response {
   sender = access.sender(database.state(), database.members(), caller)
   (site, now) = (copy sender.site, Clock.now())
   prepared = request.compute(() => prepare(batch.views, site, now))
+  has_room = has_room_for_views()
   database.write(request, caller, (state, tx) => {
+    // This is inside the write so that a repeat still gets its first receipt.
+    if not has_room {
+      fail error.with_retry_after(error.new(507, "half of memory is used", code: "memory"), 1m)
+    }
+
     http.json_of(200, save(edit state, tx, caller, prepared))
   })
+}
+
+// Open days are kept in memory, and only closing them frees it. The store would take views until
+// three quarters of it was used, which leaves too little for a step of closing to run.
+fn has_room_for_views() -> Bool {
+  limit = runtime.read(:memory_limit) else return true
+  used = runtime.read(:memory_long_lived) else return true
+  used < limit / 2
 }
 
 fn save(edit state: State, tx: Tx, caller: SignedIn<Text>, prepared: Prepared) -> Receipt {
