@@ -58,6 +58,18 @@ test "a batch has 1 to 1,000 well-formed views" {
   })
 }
 
+test "a refused view doesn't save its visitor's earlier views again" {
+  with_server(() => {
+    ann = sign_up("ann")
+    server = add_server(ann, add_site(ann))
+    _ = post_views(server, List.filled(1_000, view_of("full", "01T08:00", "/saved-once")))
+    writes = count_writes_containing("saved-once")
+    reply = post_views(server, [view_of("full", "01T08:00"), view_of("other", "01T08:00")])
+    expect reply.int_at("accepted") == 1 and reply.text_at("refused.0.reason") == "visitor_full"
+    expect count_writes_containing("saved-once") == writes
+  })
+}
+
 test "only a key that hasn't been revoked posts views" {
   with_server(() => {
     ann = sign_up("ann")
