@@ -85,6 +85,11 @@ pub fn Traffic.record(
     if (old @days).row(key) is some(was) { @days.row(key) is some(day) and day.may_follow(was) }
   }
 
+  // Views that are refused, for whatever reason, don't so much as put a row back.
+  claim if result.all(outcome => outcome is not none) {
+    identical(@days, old @days) and identical(@trails, old @trails)
+  }
+
   // Each row is read and written once, however many of these views it gets.
   var days = Map<Date, Day>(), trails = Map<(Date, u64), Trail>(), outcomes = List<Refusal?>()
   for arrival in arrivals {
