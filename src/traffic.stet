@@ -90,9 +90,14 @@ pub fn Traffic.record(
     identical(@days, old @days) and identical(@trails, old @trails)
   }
 
-  // Each row is read and written once, however many of these views it gets.
+  // Each row is read once and written at most once, however many of these views it gets.
   var days = Map<Date, Day>(), trails = Map<(Date, u64), Trail>(), outcomes = List<Refusal?>()
+  var grown_days = Set<Date>(), grown_trails = Set<(Date, u64)>()
   for arrival in arrivals {
+    invariant if outcomes.all(each => each is not none) {
+      grown_days.is_empty() and grown_trails.is_empty()
+    }
+
     invariant every changed, now_is in days {
       if @days.row((site_id, changed)) is some(was) { now_is.may_follow(was) }
     }
@@ -103,15 +108,25 @@ pub fn Traffic.record(
       (date, visitor),
       () => @trails.get((site_id, date, visitor)) else Trail(),
     )
-    outcomes.push(admit(edit day, edit trail, view, now, quotas))
+    outcome = admit(edit day, edit trail, view, now, quotas)
+    if outcome is none {
+      grown_days.add(date)
+      grown_trails.add((date, visitor))
+    }
+
+    outcomes.push(outcome)
   }
 
   for date, day in days {
-    if day.views > 0 { @days.put((site_id, date), day) }
+    invariant if grown_days.is_empty() { identical(@days, old @days) }
+
+    if grown_days.has(date) { @days.put((site_id, date), day) }
   }
 
   for (date, visitor), trail in trails {
-    if not trail.visits.is_empty() { @trails.put((site_id, date, visitor), trail) }
+    invariant if grown_trails.is_empty() { identical(@trails, old @trails) }
+
+    if grown_trails.has((date, visitor)) { @trails.put((site_id, date, visitor), trail) }
   }
 
   outcomes
