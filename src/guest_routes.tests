@@ -1,4 +1,5 @@
-import server/scenarios
+import json
+import server/scenarios { stored_rows, wait }
 import ./scenes { add_server, add_site, post_views, sign_up, total_of, view_of, with_server }
 
 with scenarios
@@ -50,4 +51,32 @@ test "an invitation is for one other member, and doesn't pass to whoever next ta
     expect ann.get("{site}/guests").int_at("guests.size") == 0
     expect sign_up("bo").get(site).status() == 404
   })
+}
+
+test "a member who is flooded with invitations can list them all, a page at a time, and leave" {
+  set_time_limit(120s)
+  with_server(() => {
+    ann = sign_up("ann")
+    own_site = add_site(ann)
+    hosts = List.filled_by(11, i => sign_up("host{i}"))
+    sites = List.filled_by(1_001, i => add_site(hosts[i / 100]))
+    for i, site in sites {
+      expect hosts[i / 100].post("{site}/guests", `{"name":"ann"}`).status() == 201
+    }
+
+    first = ann.get("/sites")
+    expect first.int_at("sites.size") == 1_001
+    second = ann.get("/sites?cursor={first.text_at("next")}")
+    expect not second.contains(`"next"`)
+    listed = paths_in(first) + paths_in(second)
+    expect listed[0] == own_site and listed[1..].sorted() == sites.sorted()
+
+    expect ann.delete("/me").status() == 204
+    wait(1m)
+    expect stored_rows("guests").is_empty() and stored_rows("sites").size == 1_001
+  })
+}
+
+fn paths_in(list: scenarios.Reply) -> List<Text> {
+  json.parse(list.body).at("sites").items().map(site => "/sites/{site.at("id").text()}")
 }

@@ -65,3 +65,11 @@ test "a removed member's sites and invitations are deleted, and nobody else's ar
   state.remove_member(edit tx, "ann")
   expect state.sites.all().keys() == ["bo"] and state.guests.all().keys() == [("bo", "cy")]
 }
+
+// Other writers wait for each step, and a member has no say in how often they're invited.
+test "a removed member's invitations are deleted 1,000 at a time" {
+  var state = State {}, tx = saved_state.fake_tx("ann", Moment.epoch())
+  for i in 0..2_500 { put_guest(edit state, "{i}", "ann") }
+  state.remove_member(edit tx, "ann")
+  expect state.guests.size() == 1_500
+}
