@@ -49,7 +49,10 @@ fn create(caller: SignedIn<Text>, request: Request, new: NewSite) -> Response {
   })
 }
 
-data SitesResponse is Json { sites: List<SiteResponse> }
+// Room for a member's own 100 sites and a page of invitations, however many others have sent.
+type ListedSites = List<SiteResponse> where it.size <= 1_100
+
+data SitesResponse is Json { sites: ListedSites }
 
 fn list(caller: SignedIn<Text>, request: Request) -> SitesResponse {
   database.read(request, state => {
