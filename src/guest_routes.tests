@@ -1,5 +1,5 @@
 import json
-import server/scenarios { stored_rows, wait }
+import server/scenarios { count_files_containing, wait }
 import ./scenes { add_server, add_site, post_views, sign_up, total_of, view_of, with_server }
 
 with scenarios
@@ -71,9 +71,10 @@ test "a member who is flooded with invitations can list them all, a page at a ti
     listed = paths_in(first) + paths_in(second)
     expect listed[0] == own_site and listed[1..].sorted() == sites.sorted()
 
-    expect ann.delete("/me").status() == 204
-    wait(1m)
-    expect stored_rows("guests").is_empty() and stored_rows("sites").size == 1_001
+    ann_id = hosts[0].get("{sites[0]}/guests").text_at("guests.0.id")
+    expect count_files_containing(ann_id) > 0 and ann.delete("/me").status() == 204
+    wait(25h)
+    expect count_files_containing(ann_id) == 0
   })
 }
 

@@ -9,6 +9,8 @@ import ./calendar { Calendar }
 import ./site { Domain, Site, bare_host }
 import ./state { State, database }
 
+const invitations_per_page = 1_000
+
 pub fn add_routes(edit router: http.Router<Text>) {
   router.write("POST /sites", create)
   router.read("GET /sites", list)
@@ -52,13 +54,23 @@ fn create(caller: SignedIn<Text>, request: Request, new: NewSite) -> Response {
 // Room for a member's own 100 sites and a page of invitations, however many others have sent.
 type ListedSites = List<SiteResponse> where it.size <= 1_100
 
-data SitesResponse is Json { sites: ListedSites }
+data SitesResponse is Json { sites: ListedSites, next: Text? }
+data SitesWanted is http.Query { cursor: Text = "" }
 
-fn list(caller: SignedIn<Text>, request: Request) -> SitesResponse {
+fn list(caller: SignedIn<Text>, request: Request, wanted: SitesWanted) -> SitesResponse {
   database.read(request, state => {
-    owned = state.sites.all_with_key(it => it.owner, caller.id).keys()
-    invited = state.guests.all_with_key(it => it.member, caller.id).keys().map(key => copy key.0)
-    SitesResponse { sites: (owned + invited).map(id => response_for(state, caller, id)) }
+    var ids = List<Text>()
+    if wanted.cursor.is_empty() {
+      ids = state.sites.all_with_key(it => it.owner, caller.id).keys()
+    }
+
+    invited = state.guests.all_with_key(it => it.member, caller.id).page<Text>(
+      wanted.cursor,
+      invitations_per_page,
+      ((site_id, _), _) => site_id,
+    )
+    ids.extend(invited.items)
+    SitesResponse { sites: ids.map(id => response_for(state, caller, id)), next: invited.next }
   })
 }
 

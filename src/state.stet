@@ -7,6 +7,7 @@ import ./traffic { Traffic }
 
 const max_sites_per_owner = 100
 const max_guests_per_site = 100
+const invitations_per_step = 1_000
 
 pub data SiteIndexes { owner: store.Index<Text> }
 
@@ -40,12 +41,13 @@ pub fn State.delete_site(edit self, edit tx: Tx, id: Str) {
   @traffic.discard(id, tx.now)
 }
 
-// Deletes a removed member's sites, and their places as a guest. The library calls it as that
-// member.
-pub fn State.remove_member(edit self, edit tx: Tx, _member_id: Str) {
-  // A new table won't compile until it's listed here.
+// Deletes a removed member's sites, and some of their places as a guest, of which others may have
+// given them any number. The library calls it as that member, until it returns false.
+pub fn State.remove_member(edit self, edit tx: Tx, _member_id: Str) -> Bool {
+  State { sites: _, guests: _, traffic: _ } = self  // A new table won't compile until it's listed.
   for id in @sites.all_with_key(it => it.owner, tx.user_id).keys() { @delete_site(edit tx, id) }
-  _ = @guests.remove_range_by(it => it.member, :exactly(tx.user_id))
+  _ = @guests.remove_range_by(it => it.member, :exactly(tx.user_id), invitations_per_step)
+  @guests.count_by(it => it.member, tx.user_id) > 0
 }
 
 // The library names a key's caller "key:" and its id, and no member has such an id.

@@ -62,7 +62,7 @@ test "a removed member's sites and invitations are deleted, and nobody else's ar
     put_guest(edit state, site_id, guest)
   }
 
-  state.remove_member(edit tx, "ann")
+  expect not state.remove_member(edit tx, "ann")
   expect state.sites.all().keys() == ["bo"] and state.guests.all().keys() == [("bo", "cy")]
 }
 
@@ -70,6 +70,7 @@ test "a removed member's sites and invitations are deleted, and nobody else's ar
 test "a removed member's invitations are deleted 1,000 at a time" {
   var state = State {}, tx = saved_state.fake_tx("ann", Moment.epoch())
   for i in 0..2_500 { put_guest(edit state, "{i}", "ann") }
-  state.remove_member(edit tx, "ann")
-  expect state.guests.size() == 1_500
+  expect state.remove_member(edit tx, "ann") and state.guests.size() == 1_500
+  expect state.remove_member(edit tx, "ann") and state.guests.size() == 500
+  expect not state.remove_member(edit tx, "ann") and state.guests.size() == 0
 }
