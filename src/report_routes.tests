@@ -189,6 +189,34 @@ test "a report isn't final while a view that came just in time is being saved" {
   })
 }
 
+// A long stall of the disk would block a scene's only core, so this moves the clock instead.
+test "a report isn't final while its day's first view takes over a minute to save" {
+  with_server(() => {
+    ann = sign_up("ann")
+    site = add_site(ann)
+    (server, path) = (add_server(ann, site), "{site}/report?to=2027-03-01")
+    set_clock("02T23:59")
+    wait(55s)
+
+    set_disk_fault(:slow(5s))
+    (receipt, meanwhile) = tasks.all(
+      () => post_views(server, [view_of("a", "01T08:00")]),
+      () => {
+        wait(1s)
+        move_clock(2m)
+        wait(2s)
+        ann.get(path)
+      },
+    )
+
+    set_disk_fault(:ok)
+    expect receipt.int_at("accepted") == 1
+    expect becomes_true(2m, () => ann.get(path).json_at("is_final") == "true")
+    expect total_of(meanwhile) != total_of(ann.get(path))
+    expect meanwhile.json_at("is_final") == "false"
+  })
+}
+
 test "a day with no views is final a minute after it closes" {
   with_server(() => {
     ann = sign_up("ann")
