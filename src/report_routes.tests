@@ -160,50 +160,26 @@ test "a day takes late views until 24 hours after it ends in its time zone, and 
   })
 }
 
-test "a report isn't final while a view that came just in time is being saved" {
+// A long stall of the disk would block a scene's only core, so this moves the clock instead.
+test "a report isn't final while a view that came just in time is being saved, however slowly" {
   is_first_view = each(false, true)
+  (stall, to) = each((0s, "01"), (2m, "01"), (1h, "01"), (30h, "01"), (30h, "02"))
   with_server(() => {
     ann = sign_up("ann")
     site = add_site(ann)
-    (server, path) = (add_server(ann, site), "{site}/report?to=2027-03-01")
+    (server, path) = (add_server(ann, site), "{site}/report?to=2027-03-{to}")
     views = [view_of("a", "01T08:00")]
     if not is_first_view { _ = post_views(server, views) }
     set_clock("02T23:59")
     wait(55s)
 
-    // The day closes in 2 s, and a save takes 5.
+    // The day closes in 2 s, and a save takes 5 and the stall.
     set_disk_fault(:slow(5s))
     (receipt, meanwhile) = tasks.all(
       () => post_views(server, views),
       () => {
-        wait(3s)
-        ann.get(path)
-      },
-    )
-
-    set_disk_fault(:ok)
-    expect receipt.int_at("accepted") == 1
-    expect becomes_true(2m, () => ann.get(path).json_at("is_final") == "true")
-    expect total_of(meanwhile) != total_of(ann.get(path))
-    expect meanwhile.json_at("is_final") == "false"
-  })
-}
-
-// A long stall of the disk would block a scene's only core, so this moves the clock instead.
-test "a report isn't final while its day's first view takes over a minute to save" {
-  with_server(() => {
-    ann = sign_up("ann")
-    site = add_site(ann)
-    (server, path) = (add_server(ann, site), "{site}/report?to=2027-03-01")
-    set_clock("02T23:59")
-    wait(55s)
-
-    set_disk_fault(:slow(5s))
-    (receipt, meanwhile) = tasks.all(
-      () => post_views(server, [view_of("a", "01T08:00")]),
-      () => {
         wait(1s)
-        move_clock(2m)
+        move_clock(stall)
         wait(2s)
         ann.get(path)
       },
