@@ -50,7 +50,8 @@
   was removed for a day longer, as a day closes or a site is deleted. Backups aren't erased.
 - Rows by page are ranked by views, and the others by visits, except that dates are in order. A day
   with no matching views has no row. `bounce_rate` is null where there were no visits.
-- A day with no views is final a minute after it closes, since its first view may still be being saved.
+- A day with no views is final once the server has saved a time at or after its closing, which it does
+  every minute. Until then its first view may still be being saved.
 - A report that would take over a minute or 1 GiB is refused, so ask for fewer days.
 - An invitation takes effect at once, and lasts until the guest is removed or leaves. An owner can
   tell from it whether a name is a member's.

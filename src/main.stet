@@ -34,6 +34,7 @@ fn add_routes(edit router: http.Router<Text>) {
   router.background(
     () => jobs.when_due(database, s => s.traffic.discarded.times(it => it.purging), purge_site)
   )
+  router.background(() => jobs.every(database, "settle", 1m, settle))
   router.health("/healthz", () => true)
 }
 
@@ -44,6 +45,8 @@ fn close_day(edit state: State, edit _tx: saved_state.Tx, day: DayKey) {
 fn purge_site(edit state: State, edit _tx: saved_state.Tx, site_id: Str) {
   state.traffic.purge_some(site_id)
 }
+
+fn settle(edit state: State, edit tx: saved_state.Tx) { state.settled_at = tx.now }
 
 fn sign_in(request: http.SignInRequest) -> auth.SignIn<Text> {
   members.identify_caller(request, database.members())

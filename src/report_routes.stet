@@ -11,12 +11,8 @@ import ./report { Grouping, Question, Report }
 import ./site { Site }
 import ./source { Channel, source_name }
 import ./state { State, database }
-import ./traffic { Traffic }
 
 const usual_days = 30
-
-// Twice the time for which a request may run.
-const longest_save = 1m
 
 pub fn add_routes(edit router: http.Router<Text>) {
   // A day may have a million different pages to rank.
@@ -67,20 +63,20 @@ pub fn response_for(
   ReportResponse {
     from,
     to,
-    is_final: is_final(state.traffic, viewer, from, to, now),
+    is_final: is_final(state, viewer, from, to, now),
     report: Flat(
       report.answer(state.traffic, viewer.site_id, question, wanted.offset, wanted.limit)
     ),
   }
 }
 
-fn is_final(traffic: Traffic, viewer: Viewer, from: Date, to: Date, now: Moment) -> Bool {
+fn is_final(state: State, viewer: Viewer, from: Date, to: Date, now: Moment) -> Bool {
   closes_at = viewer.site.calendar().closes_at(to) else return false
-  days = traffic.days_between(viewer.site_id, from, to)
+  days = state.traffic.days_between(viewer.site_id, from, to)
 
   // A day with no views has no row to close, and its first view may be being saved right now.
-  settled_at = if days.has((viewer.site_id, to)) { closes_at } else { closes_at + longest_save }
-  settled_at <= now and days.all((_, day) => day.closing_steps > 0)
+  is_settled = days.has((viewer.site_id, to)) or closes_at <= state.settled_at
+  closes_at <= now and is_settled and days.all((_, day) => day.closing_steps > 0)
 }
 
 // Filters are cleaned as views are, so any spelling of a page finds it.

@@ -193,13 +193,14 @@ test "a report isn't final while a view that came just in time is being saved, h
   })
 }
 
-test "a day with no views is final a minute after it closes" {
+test "a day with no views is final within a minute of closing, and not before" {
   with_server(() => {
     ann = sign_up("ann")
     path = "{add_site(ann)}/report?to=2027-03-01"
-    set_clock("03T00:00")
+    set_clock("02T23:59")
+    wait(55s)
     expect ann.get(path).json_at("is_final") == "false"
-    set_clock("03T00:01")
+    wait(1m)
     expect ann.get(path).json_at("is_final") == "true"
   })
 }

@@ -27,6 +27,10 @@ pub type State {
   pub sites: store.Table<Text, Site, store.InMemory, SiteIndexes> = store.Table(),
   pub guests: store.Table<(Text, Text), Guest, store.InMemory, GuestIndexes> = store.Table(),
   pub traffic: Traffic = Traffic(),
+
+  // A job saves the time here every minute. Changes are saved in order, so no view that was
+  // accepted before then is still being saved.
+  pub settled_at: Moment = Moment.epoch(),
 }
 
 pub State is store.Tables
@@ -34,7 +38,8 @@ pub State is store.Tables
 pub const database = saved_state.Database<State>.new()
 
 pub fn State.delete_site(edit self, edit tx: Tx, id: Str) {
-  State { sites: _, guests: _, traffic: _ } = self  // A new table won't compile until it's listed.
+  // A new table won't compile until it's listed here.
+  State { sites: _, guests: _, traffic: _, settled_at: _ } = self
   api_keys.revoke_team_keys(edit tx, id)
   @sites.remove(id)
   _ = @guests.remove_range(:under(id))
@@ -44,7 +49,8 @@ pub fn State.delete_site(edit self, edit tx: Tx, id: Str) {
 // Deletes a removed member's sites, and some of their places as a guest, of which others may have
 // given them any number. The library calls it as that member, until it returns false.
 pub fn State.remove_member(edit self, edit tx: Tx, _member_id: Str) -> Bool {
-  State { sites: _, guests: _, traffic: _ } = self  // A new table won't compile until it's listed.
+  // A new table won't compile until it's listed here.
+  State { sites: _, guests: _, traffic: _, settled_at: _ } = self
   for id in @sites.all_with_key(it => it.owner, tx.user_id).keys() { @delete_site(edit tx, id) }
   _ = @guests.remove_range_by(it => it.member, :exactly(tx.user_id), invitations_per_step)
   @guests.count_by(it => it.member, tx.user_id) > 0
@@ -58,15 +64,19 @@ fn is_made_by_key_of(tx: Tx, site_id: Str) -> Bool {
 
 pub State is saved_state.Stored {
   keeps_members = true
+  keeps_jobs = true
 
   fn rules(before: State, after: State, edit tx: Tx) {
-    State { sites, guests, traffic } = after  // A new table won't compile until it's listed here.
+    // A new table won't compile until it's listed here.
+    State { sites, guests, traffic, settled_at } = after
     kept_days_closed = tx.keeps_rule(
       "a day's closing time never moves, and it never reopens",
       traffic.keeps_days_closed(before.traffic),
     )
     proved require kept_days_closed
 
+    is_honest = settled_at == before.settled_at or settled_at == tx.now
+    tx.guard_rule("settled_at is only set to the time of its change", is_honest)
     traffic.guard_rules(before.traffic, edit tx)
     tx.guard_rule(
       "only one of a site's own keys adds views to it",

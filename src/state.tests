@@ -50,6 +50,10 @@ test "only its owner adds or removes a site, and nobody edits one" {
   expect not is_allowed("ann", state => put_site(edit state, "s", "bo"))
 }
 
+test "settled_at is only set to the time of its change" {
+  expect not is_allowed("", state => state.settled_at += 1ms)
+}
+
 test "a member has at most 100 sites" {
   expect is_allowed("ann", state => for i in 1..100 { put_site(edit state, "{i}", "ann") })
   expect not is_allowed("ann", state => for i in 1..101 { put_site(edit state, "{i}", "ann") })
