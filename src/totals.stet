@@ -38,12 +38,55 @@ pub fn add_trail(
         + trail.counted_views().count(view => is_about(key, site_id, date, view))
   }
 
+  claim every key: TotalKey {
+    (totals.get(key)?.visits else 0)
+      == ((old totals).get(key)?.visits else 0) + trail.counted_views()
+        .count(view => is_about(key, site_id, date, view) and view.part != :later)
+  }
+
+  claim every key: TotalKey {
+    (totals.get(key)?.bounces else 0)
+      == ((old totals).get(key)?.bounces else 0) + trail.counted_views()
+        .count(view => is_about(key, site_id, date, view) and view.part == :bounce)
+  }
+
+  // A total's sketch gains this visitor if one of their views is in it, and otherwise nothing.
+  claim every key: TotalKey, register: Register {
+    rank_in(totals.get(key), register)
+      == if trail.counted_views().any(view => is_about(key, site_id, date, view)) {
+        max(rank_in((old totals).get(key), register), sketch.rank_from(visitor, register))
+      } else {
+        rank_in((old totals).get(key), register)
+      }
+  }
+
   views = trail.counted_views()
   for at, view in views {
     invariant every key: TotalKey {
       (totals.get(key)?.views else 0)
         == ((old totals).get(key)?.views else 0)
           + views[..at].count(each => is_about(key, site_id, date, each))
+    }
+
+    invariant every key: TotalKey {
+      (totals.get(key)?.visits else 0)
+        == ((old totals).get(key)?.visits else 0)
+          + views[..at].count(each => is_about(key, site_id, date, each) and each.part != :later)
+    }
+
+    invariant every key: TotalKey {
+      (totals.get(key)?.bounces else 0)
+        == ((old totals).get(key)?.bounces else 0)
+          + views[..at].count(each => is_about(key, site_id, date, each) and each.part == :bounce)
+    }
+
+    invariant every key: TotalKey, register: Register {
+      rank_in(totals.get(key), register)
+        == if views[..at].any(each => is_about(key, site_id, date, each)) {
+          max(rank_in((old totals).get(key), register), sketch.rank_from(visitor, register))
+        } else {
+          rank_in((old totals).get(key), register)
+        }
     }
 
     add_view(edit totals, site_id, date, visitor, view)
@@ -102,6 +145,8 @@ spec fn is_about(key: TotalKey, site_id: Str, date: Date, view: CountedView) -> 
       or (key.2 == "source" and has_no_page and has_its_source)
       or (key.2 == "page_and_source" and has_its_page and has_its_source))
 }
+
+spec fn rank_in(total: Tally?, register: Register) -> Int { total?.rank(register) else 0 }
 
 spec fn position_of(detail_name: Str) -> Int {
   match detail_name {
