@@ -1,6 +1,21 @@
 # Notes
 
 ## Open questions about the spec
+- **Who may sign up, and how much may they store?** Here anyone may, and the quotas count views and
+  not bytes. A site's day of the longest addresses takes 2 GB of memory, and twice that on disk for
+  good. So one member can fill the server, and every site's views then get 507 for up to two days. A
+  quota in bytes would only help if sign-up were closed too.
+- **Is 1,000 views a day from one visitor too many?** Each accepted view saves its visitor's whole day
+  again, which can be 2 MB. So a 1 KB batch can write 60 MB, and slow others' writes by half a
+  second, and a batch of many such visitors gets 413. A lower quota would refuse more views.
+- **Should an invitation have to be accepted?** Here it doesn't, so strangers can fill a member's list
+  of sites, after the member's own.
+- **Should one view's broken text hold back its batch?** Here invalid UTF-8 or half of a surrogate
+  pair gets 400, so a sender has to mend what a browser gave it. The service could do that instead.
+- **Is all of a `utm_source` a source's name?** Here it is, so a badly joined link such as
+  `?utm_source=news?token=abc` keeps the token for good. It could be cut at `?` or `;`.
+- **May a sketch hint at who was in it?** Here it may. Someone with the store's files and a visitor's
+  ID can tell fairly well whether they saw a page that had few visitors, even after the day has closed.
 - **Does a visit go on past midnight?** Here it doesn't: midnight in the site's own time zone ends
   every visit, as a long pause does. Otherwise a view in an open day could change a closed one.
 - **How long is a long pause?** Over 30 minutes. A pause of exactly 30 minutes doesn't split a visit.
@@ -11,7 +26,7 @@
   So a site whose pages differ only by `?id=` has to send other addresses for them.
 - **Does a day with no views stay closed if the server's clock is set back?** Here it doesn't. Nothing
   is saved for such a day, so only the clock says that it has closed, and it takes views again. A day
-  that had views stays closed. Saving the latest time instead would let a clock that once ran fast
+  that had views stays closed. Going by the latest time ever seen would let a clock that once ran fast
   refuse every site's views until that time came.
 
 ## What must always hold
