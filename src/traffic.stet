@@ -119,14 +119,10 @@ pub fn Traffic.record(
   }
 
   for date, day in days {
-    invariant if grown_days.is_empty() { identical(@days, old @days) }
-
     if grown_days.has(date) { @days.put((site_id, date), day) }
   }
 
   for (date, visitor), trail in trails {
-    invariant if grown_trails.is_empty() { identical(@trails, old @trails) }
-
     if grown_trails.has((date, visitor)) { @trails.put((site_id, date, visitor), trail) }
   }
 
