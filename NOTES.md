@@ -5,29 +5,10 @@
   not bytes. A site's day of the longest addresses takes 2 GB of memory, and twice that on disk for
   good. So one member can fill the server, and every site's views then get 507 for up to two days. A
   quota in bytes would only help if sign-up were closed too.
-- **Is 1,000 views a day from one visitor too many?** Each accepted view saves its visitor's whole day
-  again, which can be 2 MB. So a 1 KB batch can write 60 MB, and slow others' writes by half a
-  second, and a batch of many such visitors gets 413. A lower quota would refuse more views.
-- **Should an invitation have to be accepted?** Here it doesn't, so strangers can fill a member's list
-  of sites, after the member's own.
 - **Should one view's broken text hold back its batch?** Here invalid UTF-8 or half of a surrogate
   pair gets 400, so a sender has to mend what a browser gave it. The service could do that instead.
 - **Is all of a `utm_source` a source's name?** Here it is, so a badly joined link such as
   `?utm_source=news?token=abc` keeps the token for good. It could be cut at `?` or `;`.
-- **May a sketch hint at who was in it?** Here it may. Someone with the store's files and a visitor's
-  ID can tell fairly well whether they saw a page that had few visitors, even after the day has closed.
-- **Does a visit go on past midnight?** Here it doesn't: midnight in the site's own time zone ends
-  every visit, as a long pause does. Otherwise a view in an open day could change a closed one.
-- **How long is a long pause?** Over 30 minutes. A pause of exactly 30 minutes doesn't split a visit.
-- **When does a day close?** 24 hours after it ends. A view for a closed day is refused.
-- **Is a page that's loaded twice a single-page visit?** Here it isn't. A bounce is a visit of
-  exactly one view.
-- **Is a query part of a page?** Here it isn't, since queries often hold tokens and email addresses.
-  So a site whose pages differ only by `?id=` has to send other addresses for them.
-- **Does a day with no views stay closed if the server's clock is set back?** Here it doesn't. Nothing
-  is saved for such a day, so only the clock says that it has closed, and it takes views again. A day
-  that had views stays closed. Going by the latest time ever seen would let a clock that once ran fast
-  refuse every site's views until that time came.
 
 ## What must always hold
 1. Every view that was accepted is counted once, in exactly one visit, even after a crash.
@@ -43,14 +24,19 @@
 ## Other rules
 - A site's domain and time zone can't be changed. Nobody checks that its owner controls the domain.
 - A page is its path, without a query, a fragment, `;` parameters, dot segments or extra slashes, and
-  with one spelling of its escapes. Its case is kept.
+  with one spelling of its escapes. Its case is kept. A site whose pages differ only by `?id=` has to
+  send other addresses for them.
 - The scheme, the port and `www.` make no difference to a page. One on a subdomain is named by its
   whole address, as in `https://blog.example.com/post`, and one on any other host is refused.
 - A host has to be in ASCII, so send an international name in its `xn--` form.
 - `utm_source` makes a view a campaign's, whatever its referrer. It's kept in lower case, up to 253
   bytes. Otherwise a source is a known site's name or the referrer's host, or else `(direct)`,
   `(internal)` or, if the referrer can't be read, `(unknown)`.
-- A visit that goes on after a long pause or midnight is a new one, usually from `(internal)`.
+- Midnight in the site's time zone ends a visit, and so does a pause of over 30 minutes. What follows
+  is a new visit, usually from `(internal)`.
+- A bounce is a visit of exactly one view, so a page that's loaded twice isn't one.
+- A day closes 24 hours after it ends, and a view for a closed day is refused. Only the clock closes a
+  day with no views, so setting the clock back reopens it. A day that had views stays closed.
 - A visit's entry is its earliest view. In a tie, the channel that README.md lists first wins, and
   then the page and the source's name, in the order of their bytes.
 - Two identical views are two views. Only an idempotency key marks a repeat. A site's key may use
@@ -59,15 +45,18 @@
 - A visitor's ID has 1 to 256 bytes, and a cleaned page up to 2,048.
 - A member has at most 100 sites. A site has at most 100 guests, 100 keys and 1,000,000 views a day,
   and 1,000 a day from one visitor.
+- A batch that gets 413 has to be split. Even a small one can, since each accepted view saves its
+  visitor's whole day again.
 - While half of the server's memory is in use, every site's views get 507. The rest is kept for
   reports and for closing days, which frees it.
 - An open day keeps a hash of each ID, under a secret of the site's. The store's files can hold what
   was removed for a day longer, as a day closes or a site is deleted. Backups aren't erased.
+- A small sketch may hint at who was in it, even after its day has closed.
 - Rows by page are ranked by views, and the others by visits, except that dates are in order. A day
   with no matching views has no row. `bounce_rate` is null where there were no visits.
 - A day with no views is final once the server has saved a time at or after its closing, which it does
   every minute. Until then its first view may still be being saved.
 - A report that would take over a minute or 1 GiB is refused, so ask for fewer days.
-- An invitation takes effect at once, and lasts until the guest is removed or leaves. An owner can
-  tell from it whether a name is a member's.
+- An invitation needs no consent. It takes effect at once, and lasts until the guest is removed or
+  leaves. An owner can tell from it whether a name is a member's.
 - A stranger gets 404 for a site, and a guest gets 403 for what only the owner may do.
