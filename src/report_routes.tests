@@ -65,6 +65,18 @@ test "filters narrow a report, alone or together" {
   })
 }
 
+test "a badly joined link's secret isn't part of its source" {
+  with_server(() => {
+    ann = sign_up("ann")
+    site = add_site(ann)
+    tags = ["news?token=abc", "News;id=7", "news+%3Ftoken%3Dabc", "?token=1", "at%26t"]
+    views = tags.map(tag => view_of(tag, "01T09:00", "/?utm_source={tag}"))
+    expect post_views(add_server(ann, site), views).int_at("accepted") == 5
+    expect rows_of(ann.get("{site}/report?by=source"))
+      == ["campaign news 3 3 3 ~3", "direct (direct) 1 1 1 ~1", "campaign at&t 1 1 1 ~1"]
+  })
+}
+
 fn range_of(report: Reply) -> Text { "{report.text_at("from")} {report.text_at("to")}" }
 
 test "a report's default range is the 30 days up to today in the site's time zone" {
