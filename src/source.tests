@@ -32,6 +32,13 @@ test "a campaign's tag outranks the referrer" {
   expect classify("", "/?utm_source={"é".repeat(200)}") == "campaign: {"é".repeat(126)}"
 }
 
+test "nothing that's joined to a tagged link changes its source" (tag: Text, secret: Text) {
+  link = "/?utm_source={tag.percent_encode()}"
+  joint = each("?", ";", "%3F", "%3b", "&", "#")
+  referrer = each("", "https://google.com")
+  expect classify(referrer, link + joint + secret) == classify(referrer, link)
+}
+
 test "any view has a source, with a name that a filter can ask for" (tag: Text, referrer: Text) {
   name = source_of("/?utm_source={tag}", each("", "https://") + referrer, "example.com").name
   expect 1 <= name.size <= max_name_size and source_name(name) == name
