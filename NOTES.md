@@ -7,8 +7,6 @@
   quota in bytes would only help if sign-up were closed too.
 - **Should one view's broken text hold back its batch?** Here invalid UTF-8 or half of a surrogate
   pair gets 400, so a sender has to mend what a browser gave it. The service could do that instead.
-- **Is all of a `utm_source` a source's name?** Here it is, so a badly joined link such as
-  `?utm_source=news?token=abc` keeps the token for good. It could be cut at `?` or `;`.
 
 ## What must always hold
 1. Every view that was accepted is counted once, in exactly one visit, even after a crash.
@@ -32,6 +30,7 @@
 - `utm_source` makes a view a campaign's, whatever its referrer. It's kept in lower case, up to 253
   bytes. Otherwise a source is a known site's name or the referrer's host, or else `(direct)`,
   `(internal)` or, if the referrer can't be read, `(unknown)`.
+- A source's name that was saved with a `?` or `;` in it stays, and `source=` finds it.
 - Midnight in the site's time zone ends a visit, and so does a pause of over 30 minutes. What follows
   is a new visit, usually from `(internal)`.
 - A bounce is a visit of exactly one view, so a page that's loaded twice isn't one.

@@ -77,6 +77,13 @@ test "a badly joined link's secret isn't part of its source" {
   })
 }
 
+test "a filter asks for the whole of a name, which may have been saved before tags were cut" {
+  site = Site { owner: "ann", domain: "example.com", time_zone: "UTC", visitor_key: [0; 16] }
+  name = each("news?token=abc", "news;id=7")
+  wanted = Wanted { from: none, to: none, page: none, source: name, channel: none, by: none }
+  expect question_of(wanted, site, Moment.epoch()).source == name
+}
+
 fn range_of(report: Reply) -> Text { "{report.text_at("from")} {report.text_at("to")}" }
 
 test "a report's default range is the 30 days up to today in the site's time zone" {

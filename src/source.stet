@@ -11,7 +11,7 @@ pub data Source { channel: Channel, name: Text }
 
 // Never refuses, since a visitor's browser can send anything as a referrer.
 pub fn source_of(page_address: Str, referrer: Str, domain: Str) -> Source {
-  tag = source_name(address.parameter(page_address.trim(), "utm_source") else "")
+  tag = tag_in(page_address)
   if not tag.is_empty() { return Source { channel: :campaign, name: tag } }
 
   // Access logs write a missing referrer as "-".
@@ -19,6 +19,13 @@ pub fn source_of(page_address: Str, referrer: Str, domain: Str) -> Source {
   link = address.split(referrer.trim()) else return Source { channel: :referral, name: "(unknown)" }
   if is_within(link.host, domain) { return Source { channel: :internal, name: "(internal)" } }
   known_source(link.host) else Source { channel: :referral, name: source_name(link.host) }
+}
+
+// Returns "" if there's none. A badly joined link has its other parameters inside the tag. They're
+// cut off here and not in `source_name`, since a filter has to find saved names that have them.
+fn tag_in(page_address: Str) -> Text {
+  written = address.parameter(page_address.trim(), "utm_source") else ""
+  source_name(written.cut('?').0.cut(';').0)
 }
 
 // Spells a name as it's stored.
