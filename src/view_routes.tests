@@ -2,7 +2,9 @@ import tasks
 import server/scenarios {
   Reply, TestClient, anonymous, checkpoint, count_writes_containing, kill, start, wait,
 }
-import ./scenes { add_server, add_site, post_views, sign_up, total_of, view_of, with_server }
+import ./scenes {
+  add_server, add_site, post_views, rows_of, sign_up, total_of, view_of, with_server,
+}
 
 with scenarios
 
@@ -55,6 +57,48 @@ test "a batch has 1 to 1,000 well-formed views" {
     expect post_views(server, List.filled(1_000, one)).int_at("accepted") == 1_000
     expect total_of(ann.get("{site}/report")) == "1000 1 0 ~1"
     expect post_views(server, [one]).text_at("refused.0.reason") == "visitor_full"
+  })
+}
+
+// Posts views whose JSON needn't be UTF-8.
+fn post_bytes(server: TestClient, views: [u8]) -> Reply {
+  server.call_with_bytes("POST", "/views", concat([`{"views":[`, views, "]}"]))
+}
+
+const latin1_e: List<u8> = [0xe9]
+
+test "broken text in an address or a referrer is read as U+FFFD" {
+  with_server(() => {
+    ann = sign_up("ann")
+    site = add_site(ann)
+    views = concat([
+      `{"visitor":"a","url":"/good"},`,
+      `{"visitor":"b","url":"/x","referrer":"https://www.google.com/search?q=\ud83d"},`,
+      concat([`{"visitor":"c","url":"/caf`, latin1_e, `"},`]),
+      `{"visitor":"d","url":"/\ud83d\ude00"},`,
+      `{"visitor":"e","url":"/\\ud83d"}`,
+    ])
+
+    expect post_bytes(add_server(ann, site), views).body == `{"accepted":5,"refused":[]}`
+    pages = ["/%5Cud83d", "/%F0%9F%98%80", "/caf%EF%BF%BD", "/good", "/x"]
+    expect rows_of(ann.get("{site}/report?by=page")) == pages.map(page => "{page} 1 1 1 ~1")
+    expect rows_of(ann.get("{site}/report?by=source&page=/x")) == ["search google 1 1 1 ~1"]
+  })
+}
+
+test "a visitor that's null, missing or broken is refused by itself" {
+  with_server(() => {
+    ann = sign_up("ann")
+    reply = post_views(add_server(ann, add_site(ann)), [
+      `{"visitor":"g","url":"/"}`,
+      `{"visitor":null,"url":"/"}`,
+      `{"url":"/"}`,
+      `{"visitor":"a\ud83d","url":"/"}`,
+    ])
+
+    expect reply.body
+      == `{"accepted":1,"refused":[{"index":1,"reason":"bad_visitor"},`
+        + `{"index":2,"reason":"bad_visitor"},{"index":3,"reason":"bad_visitor"}]}`
   })
 }
 
