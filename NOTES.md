@@ -5,8 +5,6 @@
   not bytes. A site's day of the longest addresses takes 2 GB of memory, and twice that on disk for
   good. So one member can fill the server, and every site's views then get 507 for up to two days. A
   quota in bytes would only help if sign-up were closed too.
-- **Should one view's broken text hold back its batch?** Here invalid UTF-8 or half of a surrogate
-  pair gets 400, so a sender has to mend what a browser gave it. The service could do that instead.
 
 ## What must always hold
 1. Every view that was accepted is counted once, in exactly one visit, even after a crash.
@@ -18,6 +16,7 @@
    estimate.
 6. Only I and the guests I've invited can see my site's figures. Only my servers can add to them, and
    only I can manage the site.
+7. No text that a visitor's browser supplied keeps another view in its batch from being counted.
 
 ## Other rules
 - A site's domain and time zone can't be changed. Nobody checks that its owner controls the domain.

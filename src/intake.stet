@@ -15,7 +15,7 @@ const max_clock_skew = 5m
 
 // A visitor's browser decides these texts, so none of them has a limit here, where it would refuse
 // the whole batch.
-pub data SentView is Json { visitor: Text, url: Text, referrer: Text?, at: Moment? }
+pub data SentView is Json { visitor: Text?, url: Text, referrer: Text?, at: Moment? }
 
 pub type Refusal =
   | bad_visitor
@@ -33,14 +33,16 @@ pub data Arrival { date: Date, closes_at: Moment, visitor: u64, view: View }
 pub fn prepare(sent: SentView, site: Site, calendar: Calendar, now: Moment) -> Arrival {
   claim if succeeds {
     // Saved sketches were made with this hash of the whole ID, so it can never change.
-    result.visitor == siphash.siphash(site.visitor_key, sent.visitor)
+    sent.visitor is some(id)
+      and result.visitor == siphash.siphash(site.visitor_key, id)
       and result.view.at == (sent.at else now)
       and result.view.at <= now + 5m
       and result.date == calendar.date_of(result.view.at)
       and result.closes_at == calendar.closes_at(result.date)
   }
 
-  if not 1 <= sent.visitor.size <= max_visitor_size { fail Refusal.bad_visitor }
+  visitor = sent.visitor else fail Refusal.bad_visitor
+  if not is_usable_id(visitor) { fail Refusal.bad_visitor }
   page = address.page_of(sent.url, site.domain) catch unusable {
     fail match unusable {
       :bad_address => Refusal.bad_address
@@ -58,7 +60,12 @@ pub fn prepare(sent: SentView, site: Site, calendar: Calendar, now: Moment) -> A
   Arrival {
     date,
     closes_at: calendar.closes_at(date) else panic("it isn't the year 9999"),
-    visitor: siphash.siphash(site.visitor_key, sent.visitor),
+    visitor: siphash.siphash(site.visitor_key, visitor),
     view: View { at, page, source: source.source_of(sent.url, sent.referrer else "", site.domain) },
   }
+}
+
+// Broken text is read as U+FFFD, so two visitors' IDs that hold it may only look the same.
+fn is_usable_id(id: Str) -> Bool {
+  1 <= id.size <= max_visitor_size and not id.contains("\u{fffd}")
 }

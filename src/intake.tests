@@ -13,7 +13,7 @@ fn prepared(visitor: Str = "v", at: Moment? = none, key: [u8; 16] = usual_key) -
 }
 
 expect prepared().view.at == now and prepared().view.page == "/a"
-expect prepared(each("", "v".repeat(257))) fails :bad_visitor
+expect prepared(each("", "v".repeat(257), "a\u{fffd}b")) fails :bad_visitor
 expect prepared(at: now + 5m).view.at == now + 5m
 expect prepared(at: each(now + 5m + 1us, Moment.from_ms(time.max_millis))) fails :in_the_future
 expect prepared(at: Moment.from_ms(time.min_millis)) fails :day_closed

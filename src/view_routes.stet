@@ -28,7 +28,13 @@ data Receipt is Json { accepted: Int, refused: List<Refused> }
 data Prepared { arrivals: List<Arrival> = [], indexes: List<Int> = [], refused: List<Refused> = [] }
 
 // A view that's refused doesn't hold back the others, which are saved together or not at all.
-fn post(caller: SignedIn<Text>, request: Request, batch: Batch) -> Response {
+fn post(
+  caller: SignedIn<Text>,
+  request: Request,
+  body: http.Body,
+  as_sent: http.Later<Batch>,
+) -> Response {
+  batch = as_sent.read() catch _ { read_mended(request, body) }
   sender = access.sender(database.state(), database.members(), caller)
   (site, now) = (copy sender.site, Clock.now())
   prepared = request.compute(() => prepare(batch.views, site, now))
@@ -41,6 +47,22 @@ fn post(caller: SignedIn<Text>, request: Request, batch: Batch) -> Response {
 
     http.json_of(200, save(edit state, tx, caller, prepared))
   })
+}
+
+// Reads the body as any other route would, once its broken text is mended. Outside a view's three
+// texts, U+FFFD can't be part of a well-formed batch, so mending it all lets nothing else through.
+fn read_mended(request: Request, body: http.Body) -> Batch {
+  mended = request.compute(() => mend_text(body.bytes))
+  request.with_body(mended).any_sent().read<Batch>()
+}
+
+// Puts U+FFFD in place of invalid UTF-8, and of each half of a surrogate pair that's alone.
+fn mend_text(body: [u8]) -> Text {
+  text = body.utf8_lossy()
+
+  // `make_strict` would also mend bad syntax, such as a trailing comma, so it's only given JSON.
+  if not json.has_lone_surrogate(text) or json.RawJson.read_json(text) is none { return text }
+  json.make_strict(text, :null).into_text() else panic("it only replaced escapes")
 }
 
 // Open days are kept in memory, and only closing them frees it. The store would take views until

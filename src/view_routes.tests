@@ -49,7 +49,7 @@ test "a batch has 1 to 1,000 well-formed views" {
     site = add_site(ann)
     server = add_server(ann, site)
     one = view_of("a", "01T08:00")
-    for views in [[], List.filled(1_001, one), [one, `{"url":"/"}`]] {
+    for views in [[], List.filled(1_001, one), [one, `{"visitor":"a"}`]] {
       expect post_views(server, views).status() == 400
     }
 
