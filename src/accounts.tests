@@ -30,3 +30,32 @@ test "once there's a join code, joining needs it, and logging in doesn't" with s
     expect not send("/join", "bob", `"sesame-42"`).text_at("token").is_empty()
   })
 }
+
+type CodeSize = Int where 0 <= it <= 9
+
+test "only the join code itself gets an account" (kept: CodeSize, tail: Text) with scenarios {
+  guess = "sesame-42"[..kept] + tail
+  is_right = guess == "sesame-42"
+  with_server(() => {
+    start(["JOIN_CODE=sesame-42"])
+    form = "name=cy&password=cy+password&code={guess.percent_encode()}"
+    for reply in [send("/join", "bob", json.quote(guess)), anonymous().post("/join", form, :form)] {
+      expect reply.status() == if is_right { 200 } else { 403 }
+    }
+
+    for name in ["bob", "cy"] {
+      expect send("/login", name).status() == if is_right { 200 } else { 401 }
+    }
+  })
+}
+
+test "an odd code gets 403, unless JOIN_CODE is unset or empty" with scenarios {
+  code = each("null", "42", "true", `["42"]`, `""`, `" 42"`, `"42\u0000"`)
+  with_server(() => {
+    expect send("/join", "ann", code).status() == 200
+    start(["JOIN_CODE=42"])
+    for name in ["ann", "bob"] { expect send("/join", name, code).status() == 403 }
+    start(["JOIN_CODE="])
+    expect send("/join", "bob", code).status() == 200
+  })
+}
