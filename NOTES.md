@@ -17,8 +17,11 @@
 6. Only I and the guests I've invited can see my site's figures. Only my servers can add to them, and
    only I can manage the site.
 7. No text that a visitor's browser supplied keeps another view in its batch from being counted.
+8. Where there's a join code, nobody gets an account without it.
 
 ## Other rules
+- A join code is compared exactly, with its case and spaces. A `code` that isn't text, or a body that
+  can't be read, counts as no code.
 - A site's domain and time zone can't be changed. Nobody checks that its owner controls the domain.
 - A page is its path, without a query, a fragment, `;` parameters, dot segments or extra slashes, and
   with one spelling of its escapes. Its case is kept. A site whose pages differ only by `?id=` has to

@@ -11,3 +11,6 @@ limits src/main.stet
   only src/report may use src/traffic.Traffic.each_trail, src/traffic.Traffic.each_total
   only src/report, src/report_routes may use src/traffic.Traffic.days_between
   only src/report_routes may use src/report.answer
+  // Accounts are made by one route, which checks the join code.
+  only src/accounts may use members.sign_up_by_name, members.sign_up, members.sign_up_and_log_in
+  only src/access may use settings.Secret.expose

@@ -1,10 +1,22 @@
 // Who may do what. Handlers reach a site only through these functions.
 import error
+import settings
+import sha256
 import server/api_keys
 import server/http { SignedIn }
 import server/members { Members }
 import ./site { Site }
 import ./state { State }
+
+// The setting JOIN_CODE. Without one, anyone may join.
+pub data JoinCode { secret: settings.Secret? }
+
+pub fn JoinCode.admits(self, sent: Str?) -> Bool {
+  claim if @secret is some(code) { result == (sent == code.expose()) } else { result }
+
+  secret = @secret else return true
+  sent is some(guess) and sha256.constant_time_eq(secret.expose(), guess)
+}
 
 pub type Role = owner | guest
 

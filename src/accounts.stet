@@ -1,8 +1,11 @@
 // Signing up, logging in and leaving.
+import error
+import settings
 import server/account
 import server/http { Anyone, NoLimit, Request, Response, SignedIn }
 import server/members
 import server/verbs { Verbs }
+import ./access { JoinCode }
 import ./state { database, State }
 
 pub fn add_routes(edit router: http.Router<Text>) {
@@ -21,8 +24,17 @@ pub fn add_routes(edit router: http.Router<Text>) {
   )
 }
 
-// server/members limits these two itself.
+// server/members limits these two itself, but never sees a join whose code is wrong.
 fn join(_: Anyone<NoLimit>, request: Request) -> Response {
+  claim before members.sign_up_by_name(_, _) { JoinCode.admits returned true }
+
+  // The code comes first, or a 409 would tell strangers which names are taken. One that can't be
+  // read as text is as good as none.
+  code = account.text_if_sent(request, "code") catch _ { none }
+  if not settings.Given<JoinCode>.get().admits(code) {
+    fail error.forbidden("Joining this server needs its code.", code: "bad_join_code")
+  }
+
   members.sign_up_by_name(request, database)
 }
 

@@ -10,6 +10,7 @@ import server/jobs
 import server/members
 import server/saved_state
 import server/saved_state_disk
+import ./access { JoinCode }
 import ./accounts
 import ./guest_routes
 import ./key_routes
@@ -57,12 +58,14 @@ pub fn main() {
   system.private_file_modes()  // so that this machine's other users can't read what it saves
   host = settings.host("HOST") else "127.0.0.1"
   port = settings.port("PORT") else 8080
+  join_code = JoinCode { secret: settings.secret("JOIN_CODE") }
 
   http_config = http.Config { max_body: 65_536, logged_params: ["site_id", "key_id", "member_id"] }
 
   // Check the settings first, since opening the data may upgrade it, and that can't be undone.
   http_config.validate(host)
-  with saved_state.Store = saved_state_disk.open(database, store_options) {
+  with settings.Given = settings.give(join_code),
+      saved_state.Store = saved_state_disk.open(database, store_options) {
     // Up to four cores serve requests. They share what's provided above, and each has its own
     // copy of anything that's created inside this call.
     cores.each(config.core_count(port), _ => {

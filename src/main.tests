@@ -121,7 +121,8 @@ fn add_careless_routes(edit router: http.Router<Text>) {
 }
 
 fn serve_carelessly() {
-  with saved_state.Store = saved_state_disk.open(database) {
+  with settings.Given = settings.give(JoinCode { secret: none }),
+      saved_state.Store = saved_state_disk.open(database) {
     http.serve(
       "127.0.0.1",
       scenarios.port,
