@@ -12,7 +12,8 @@ data Key is Json { key: Text }
 
 pub data View { visitor: Text, url: Text, referrer: Text, at: Moment }
 pub data Batch { views: List<View> }
-pub data Receipt { accepted: Int }
+pub data Refused { reason: Text }
+pub data Receipt { accepted: Int, refused: List<Refused> }
 pub data Visitors { estimate: Int }
 pub data Figures { views: Int, bounces: Int, unique_visitors: Visitors }
 pub data Report { total: Figures, row_count: Int, rows: List<Figures> }
@@ -41,10 +42,10 @@ pub fn stop(take server: exec.Child) {
 // A site, with a client for its owner and one that has its key.
 pub data Site { id: Text, owner: web.Client, sender: web.Client }
 
-pub fn add_site() -> Site {
+pub fn add_site(owner_name: Str = "ann") -> Site {
   url = settings.url("URL") else panic("URL isn't set")
   var owner = web.Client { site: web.site(url), timeout: 60s }
-  login = Login { name: "ann", password: "a long password" }
+  login = Login { name: owner_name, password: "a long password" }
   token = owner.post_json<Joined>("/join", json.encode(login)).token
   owner.auth = web.bearer_from_secret(copy token, url)
   id = owner.post_json<Created>("/sites", `{"domain":"example.com"}`).id

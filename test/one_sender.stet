@@ -1,0 +1,32 @@
+// Has one site send a server with 1G more long pages than its memory holds. The default quota has
+// to stop them while there's still room for another owner's views.
+import exec
+import json
+import ./built_server { Batch, Receipt, Site, View }
+
+fn post(site: Site, take views: List<View>) -> Receipt {
+  site.sender.post_json<Receipt>("/views", json.encode(Batch { views }))
+}
+
+fn main() {
+  server = built_server.start([exec.EnvVar { name: "STET_MEMORY", value: "1G" }])
+  (greedy, other, now) = (built_server.add_site("ann"), built_server.add_site("bo"), Clock.now())
+  var accepted = 0, day_full = 0
+  for first in 0..216_000 by 1_000 {
+    views = List.filled_by(1_000, i => {
+      n = first + i
+      View { visitor: "v{n}", url: "/{n}".pad_end(2_000, 'a'), referrer: "", at: now }
+    })
+
+    receipt = post(greedy, views)
+    accepted += receipt.accepted
+    day_full += receipt.refused.count(each => each.reason == "day_full")
+  }
+
+  if accepted != 63_745 or day_full != 152_255 { panic("a day didn't take exactly its quota") }
+  if post(other, [View { visitor: "v", url: "/", referrer: "", at: now }]).accepted != 1 {
+    panic("another owner's view was refused")
+  }
+
+  built_server.stop(server)
+}
