@@ -1,10 +1,6 @@
 # Notes
 
 ## Open questions about the spec
-- **Who may sign up, and how much may they store?** Here anyone may, and the quotas count views and
-  not bytes. A site's day of the longest addresses takes 2 GB of memory, and twice that on disk for
-  good. So one member can fill the server, and every site's views then get 507 for up to two days. A
-  quota in bytes would only help if sign-up were closed too.
 
 ## What must always hold
 1. Every view that was accepted is counted once, in exactly one visit, even after a crash.
@@ -18,6 +14,8 @@
    only I can manage the site.
 7. No text that a visitor's browser supplied keeps another view in its batch from being counted.
 8. Where there's a join code, nobody gets an account without it.
+9. No view is accepted that takes my site's day over its quota, even after a crash or with several
+   senders at once.
 
 ## Other rules
 - A join code is compared exactly, with its case and spaces. A `code` that isn't text, or a body that
@@ -46,6 +44,8 @@
 - A visitor's ID has 1 to 256 bytes, and a cleaned page up to 2,048.
 - A member has at most 100 sites. A site has at most 100 guests, 100 keys and 1,000,000 views a day,
   and 1,000 a day from one visitor.
+- A new `SITE_DAY_BYTES` applies at once to the days that are open, and takes back no view. Views that
+  were saved before there was a quota in bytes count as nothing.
 - A batch that gets 413 has to be split. Even a small one can, since each accepted view saves its
   visitor's whole day again.
 - While half of the server's memory is in use, every site's views get 507. The rest is kept for

@@ -49,7 +49,7 @@ test "only the join code itself gets an account" (kept: CodeSize, tail: Text) wi
   })
 }
 
-test "an odd code gets 403, unless JOIN_CODE is unset or empty" with scenarios {
+test "an odd code gets 403, unless JOIN_CODE is unset" with scenarios {
   code = each("null", "42", "true", `["42"]`, `""`, `" 42"`, `"42\u0000"`)
   with_server(() => {
     expect send("/join", "ann", code).status() == 200

@@ -32,8 +32,9 @@ test "each of a site's days has its own quota in bytes, which outlasts a restart
   })
 }
 
+// test/empty_settings.stet tries an empty one.
 test "a quota that isn't a positive whole number stops the server from starting" {
-  value = each("0", "lots", "-1", "1.5", "40MB", " ", "")
+  value = each("0", "lots", "-1", "1.5", "40MB", " ")
   scenarios.run(server_main.main, autostart: false, settings: ["SITE_DAY_BYTES={value}"], () => {
     ended = run_command("")
     expect ended.exit_code == 2 and ended.stderr.contains("SITE_DAY_BYTES")

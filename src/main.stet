@@ -18,7 +18,7 @@ import ./privacy
 import ./report_routes
 import ./site_routes
 import ./state { State, database }
-import ./traffic { DayKey }
+import ./traffic { DayKey, Quotas }
 import ./view_routes
 
 // A server may send each of a day's million views by itself, under its own idempotency key.
@@ -53,18 +53,27 @@ fn sign_in(request: http.SignInRequest) -> auth.SignIn<Text> {
   members.identify_caller(request, database.members())
 }
 
+fn read_quotas() -> Quotas {
+  // `settings.int` would take an empty value for no setting.
+  if Env.get("SITE_DAY_BYTES") == "" { fail settings.invalid("SITE_DAY_BYTES", "can't be empty") }
+  bytes_per_day = settings.int("SITE_DAY_BYTES", min: 1) else return Quotas {}
+  Quotas { bytes_per_day }
+}
+
 // HOSTS lists the names that the server answers to, and DATA is the folder for its data.
 pub fn main() {
   system.private_file_modes()  // so that this machine's other users can't read what it saves
   host = settings.host("HOST") else "127.0.0.1"
   port = settings.port("PORT") else 8080
   join_code = JoinCode { secret: settings.secret("JOIN_CODE") }
+  quotas = read_quotas()
 
   http_config = http.Config { max_body: 65_536, logged_params: ["site_id", "key_id", "member_id"] }
 
   // Check the settings first, since opening the data may upgrade it, and that can't be undone.
   http_config.validate(host)
   with settings.Given = settings.give(join_code),
+      settings.Given = settings.give(quotas),
       saved_state.Store = saved_state_disk.open(database, store_options) {
     // Up to four cores serve requests. They share what's provided above, and each has its own
     // copy of anything that's created inside this call.

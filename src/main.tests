@@ -122,6 +122,7 @@ fn add_careless_routes(edit router: http.Router<Text>) {
 
 fn serve_carelessly() {
   with settings.Given = settings.give(JoinCode { secret: none }),
+      settings.Given = settings.give(Quotas {}),
       saved_state.Store = saved_state_disk.open(database) {
     http.serve(
       "127.0.0.1",

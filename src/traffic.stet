@@ -11,9 +11,14 @@ import ./tally { Tally }
 import ./totals { Detail, TotalKey }
 import ./visits { Trail, View }
 
-// A view rewrites its visitor's whole trail, and a report reads every trail of an open day. These
-// quotas bound the time that each of those takes.
-pub data Quotas { views_per_day: Int = 1_000_000, views_per_visitor: Int = 1_000 }
+// A view rewrites its visitor's whole trail, and a report reads every trail of an open day. The
+// quotas of views bound the time that each of those takes. The one of bytes keeps a site from
+// filling the memory that all of them share.
+pub data Quotas {
+  views_per_day: Int = 1_000_000,
+  views_per_visitor: Int = 1_000,
+  bytes_per_day: Int = 128_000_000,
+}
 
 pub type DayKey = (Text, Date)         // the site's id, and a date in its time zone
 pub type TrailKey = (Text, Date, u64)  // and a visitor's hash
@@ -23,8 +28,13 @@ pub type TrailKey = (Text, Date, u64)  // and a visitor's hash
 const usual_step_size = 200
 
 // A day on which a site had views. `in_totals` of them have left its trails.
-pub data Day { views: Size = 0, closes_at: Moment, in_totals: Size = 0, closing_steps: Size = 0 }
-  where in_totals <= views
+pub data Day {
+  views: Size = 0,
+  closes_at: Moment,
+  in_totals: Size = 0,
+  closing_steps: Size = 0,
+  bytes: Size = 0,  // This leaves out views that were saved before there was a quota of bytes.
+} where in_totals <= views
 
 // A day that has begun to close stays closed, even if the clock is set back.
 pub fn Day.is_open(self, now: Moment) -> Bool { @closing_steps == 0 and now < @closes_at }
@@ -86,6 +96,11 @@ pub fn Traffic.record(
     if (old @days).row(key) is some(was) { @days.row(key) is some(day) and day.may_follow(was) }
   }
 
+  // No day is taken over its quota, though one may be over it already if the quota was lowered.
+  claim every key: DayKey {
+    (@days.row(key)?.bytes else 0) <= max((old @days).row(key)?.bytes else 0, quotas.bytes_per_day)
+  }
+
   // Views that are refused, for whatever reason, don't so much as put a row back.
   claim if result.all(outcome => outcome is not none) {
     identical(@days, old @days) and identical(@trails, old @trails)
@@ -101,6 +116,10 @@ pub fn Traffic.record(
 
     invariant every changed, now_is in days {
       if @days.row((site_id, changed)) is some(was) { now_is.may_follow(was) }
+    }
+
+    invariant every changed, now_is in days {
+      now_is.bytes <= max(@days.row((site_id, changed))?.bytes else 0, quotas.bytes_per_day)
     }
 
     Arrival { date, closes_at, visitor, view } = arrival
@@ -132,21 +151,26 @@ pub fn Traffic.record(
 fn admit(edit day: Day, edit trail: Trail, view: View, now: Moment, quotas: Quotas) -> Refusal? {
   // A view that's accepted is counted once, and one that's refused changes nothing.
   spec added = if result is none { 1 } else { 0 }
+  spec its_bytes = view.page.size + view.source.name.size
   claim day.views == (old day).views + added
+  claim day.bytes == (old day).bytes + added * its_bytes
   claim trail.view_count() == (old trail).view_count() + added
-  claim day == Day { ..old day, views: day.views }
+  claim day == Day { ..old day, views: day.views, bytes: day.bytes }
   claim if result is not none { day == old day and identical(trail, old trail) }
 
   // It's accepted exactly when its day is open and has room for it.
   spec is_open = now < (old day).closes_at and (old day).closing_steps == 0
-  spec has_room =
-    (old day).views < quotas.views_per_day and (old trail).view_count() < quotas.views_per_visitor
+  spec has_room = (old day).views < quotas.views_per_day
+    and (old day).bytes + its_bytes <= quotas.bytes_per_day
+    and (old trail).view_count() < quotas.views_per_visitor
   claim (result is none) == (is_open and has_room)
 
   if not day.is_open(now) { return :day_closed }
   if day.views >= quotas.views_per_day { return :day_full }
+  if day.bytes + view.size() > quotas.bytes_per_day { return :day_full }
   if trail.view_count() >= quotas.views_per_visitor { return :visitor_full }
   day.views += 1
+  day.bytes += view.size()
   trail.add(view)
   none
 }

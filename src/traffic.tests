@@ -29,6 +29,13 @@ test "quotas count across batches, for each site" {
   expect traffic.record("t", [arrival(1)], noon, quotas) == [none]
 }
 
+test "a view that's over its visitor's quota uses none of the day's bytes" {
+  var traffic = Traffic()
+  quotas = Quotas { views_per_visitor: 1, bytes_per_day: 18 }
+  expect traffic.record("s", [arrival(1), arrival(1), arrival(2), arrival(2)], noon, quotas)
+    == [none, :visitor_full, none, :day_full]
+}
+
 // Returns the rule that this edit breaks, or "", when the site "s" has one view by visitor 1.
 fn broken_rule(now: Moment, make_edit: fn(edit Traffic)) -> Text {
   var before = Traffic()

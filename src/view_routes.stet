@@ -2,6 +2,7 @@
 import error
 import json { Json }
 import runtime
+import settings
 import server/api_keys
 import server/http { Request, Response, SignedIn }
 import server/saved_state { Tx }
@@ -10,7 +11,7 @@ import ./access
 import ./intake { Arrival, Refusal, SentView }
 import ./site { Site }
 import ./state { State, database }
-import ./traffic { Traffic }
+import ./traffic { Quotas, Traffic }
 
 pub fn add_routes(edit router: http.Router<Text>) {
   router.with(http.Options { caller_kinds: ["team_key"], max_body: 4 << 20 }, group => {
@@ -83,7 +84,7 @@ fn save(edit state: State, tx: Tx, caller: SignedIn<Text>, prepared: Prepared) -
 
   // The key may have been revoked, or the site deleted, while the views were prepared.
   site_id = access.sender(state, tx.members, caller).site_id
-  outcomes = state.traffic.record(site_id, prepared.arrivals, tx.now)
+  outcomes = state.traffic.record(site_id, prepared.arrivals, tx.now, settings.Given<Quotas>.get())
   var refused = prepared.refused
   for at, outcome in outcomes {
     if outcome is some(reason) {

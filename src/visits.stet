@@ -7,6 +7,9 @@ const max_pause = 30m
 
 pub data View { at: Moment, page: Text, source: Source }
 
+// The bytes that it uses of its day's quota. Its own source counts, whichever visit it joins.
+pub fn View.size(self) -> Int { @page.size + @source.name.size }
+
 // The whole visit is credited to the source of its first view. `later_pages` has a page for each
 // of its other views, in no particular order.
 pub type Visit { pub readonly entry: View, pub readonly later_pages: List<Text>, last_at: Moment }

@@ -24,10 +24,15 @@ pub Report is Json
 
 // Starts the server, and waits until it says that it's ready.
 pub fn start(take environment: List<exec.EnvVar> = []) -> exec.Child {
+  try_start(environment) else panic("the server didn't start")
+}
+
+// Returns none if it ends without saying so.
+pub fn try_start(take environment: List<exec.EnvVar>) -> exec.Child? {
   program = settings.program("PROGRAM") else panic("PROGRAM isn't set")
   options = exec.Start { output: :pipe, settings: environment, overrides: exec.any_environment() }
   :started(server) = exec.start(program, options) else panic("the server didn't start")
-  if Exec.stream(server, :output)?.next() is none { panic("the server didn't start") }
+  if Exec.stream(server, :output)?.next() is none { return none }
   server
 }
 
