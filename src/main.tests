@@ -1,17 +1,21 @@
-// Tests of every route at once. They find a new route by themselves.
+// Tests of the jobs, and of every route at once. Those find a new route by themselves.
 import error
 import json
+import time { Date }
 import server/access_test { Customer }
 import server/http { Request, Response, SignedIn }
 import server/request_search
-import server/scenarios { TestClient, anonymous, checkpoint }
+import server/scenarios { TestClient, anonymous, checkpoint, count_files_containing, wait }
 import server/two_worlds
 import server/verbs { Verbs }
-import ./intake { SentView }
+import ./intake { Arrival, SentView }
+import ./report { Grouping, Question }
+import ./source { Source }
+import ./visits { View }
 import ./scenes {
   add_server, add_site, log_in, post_views, set_clock, sign_up, view_of, with_server,
 }
-import ./traffic { Quotas }
+import ./totals { Detail }
 
 // In the day for which its keys are kept, a server may send two days' views, one at a time.
 expect store_options.max_idempotency_keys_per_caller >= 2 * Quotas {}.views_per_day
@@ -153,5 +157,83 @@ test "the rules refuse views from anyone but the site's own key, whatever the ro
     expect since.was_logged("own keys adds views")
     expect server.post("/by-key/{id}", "").status() == 204
     expect ann.get("{site}/report").int_at("total.views") == 1
+  })
+}
+
+const date = Date.from_day_number(0)
+const closes_at = Moment.epoch() + 48h
+
+fn long_page(n: Int) -> Text { "/{n}".pad_end(2_000, 'a') }
+
+fn State.views_in_trails(self) -> Int {
+  var views = 0
+  @traffic.each_trail("s", date, (_, trail) => views += trail.view_count())
+  views
+}
+
+fn State.traffic_rows(self) -> Int {
+  var rows = @traffic.days_between("s", date, date).size
+  @traffic.each_trail("s", date, (_, _) => rows += 1)
+  for detail in Detail.all {
+    @traffic.each_total("s", date, detail, none, (_, _) => rows += 1)
+  }
+
+  rows
+}
+
+fn State.reports(self) -> List<Text> {
+  Grouping.all.map(by => {
+    question = Question { from: date, to: date, by }
+    json.encode(report.answer(@traffic, "s", question, offset: 0, limit: 1_000))
+  })
+}
+
+// A full server has no memory for larger steps, and only these jobs can free any.
+test "the jobs close a day and purge a site in steps of at most 200" {
+  has_closed = each(true, false)
+  var stored = State {}, tx = saved_state.fake_tx("", closes_at)
+  direct = Source { channel: :direct, name: "(direct)" }
+  arrivals = List.filled_by(1_000, n => {
+    view = View { at: Moment.epoch(), page: long_page(n), source: direct }
+    Arrival { date, closes_at, visitor: u64(n) << 52, view }
+  })
+
+  expect stored.traffic.record("s", arrivals, Moment.epoch()).all(outcome => outcome is none)
+  reports = stored.reports()
+  while has_closed and stored.views_in_trails() > 0 {
+    before = stored.views_in_trails()
+    close_day(edit stored, edit tx, ("s", date))
+    expect 1 <= before - stored.views_in_trails() <= 200
+  }
+
+  expect stored.reports() == reports
+  stored.traffic.discard("s", closes_at)
+  while stored.traffic.discarded.has("s") {
+    before = stored.traffic_rows()
+    purge_site(edit stored, edit tx, "s")
+    expect before - stored.traffic_rows() <= 200
+  }
+
+  expect stored.traffic_rows() == 0
+}
+
+test "the running server takes every step of closing and purging a day of long pages"
+    with scenarios {
+  set_time_limit(120s)
+  with_server(() => {
+    ann = sign_up("ann")
+    site = add_site(ann)
+    views = List.filled_by(1_000, n => view_of("v{n}", "01T09:00", long_page(n)))
+    expect post_views(add_server(ann, site), views).int_at("accepted") == 1_000
+    path = "{site}/report?to=2027-03-01&by=page&limit=1000"
+    before = ann.get(path).body
+    set_clock("03T00:00")
+    expect ann.get(path).body == before.replace(`"is_final":false`, `"is_final":true`)
+
+    filler = "a".repeat(100)
+    expect count_files_containing(filler) > 0
+    expect ann.call("DELETE", site, `{"password":"ann password"}`).status() == 204
+    wait(24h)
+    expect count_files_containing(filler) == 0
   })
 }
