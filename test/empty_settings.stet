@@ -3,7 +3,8 @@ import exec
 import ./built_server
 
 fn main() {
-  if built_server.try_start([exec.EnvVar { name: "SITE_DAY_BYTES", value: "" }]) is not none {
+  if built_server.try_start([exec.EnvVar { name: "SITE_DAY_BYTES", value: "" }]) is some(server) {
+    built_server.stop(server)
     panic("the server started with an empty quota")
   }
 

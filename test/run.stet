@@ -8,8 +8,8 @@ const batch_size = 1_000
 const day_size = 1_000_000
 
 fn batch_from(first: Int, at: Moment) -> Batch {
-  // The first batch is nearly the 4 MiB that one may be.
-  query = if first == 0 { "?{"q".repeat(4_000)}" } else { "" }
+  // The first two batches are nearly the 4 MiB that one may be.
+  query = if first <= batch_size { "?{"q".repeat(4_000)}" } else { "" }
   views = List.filled_by(batch_size, i => {
     n = first + i
     View { visitor: "v{n}", url: "/page/{n}{query}", referrer: "https://site{n}.example/", at }
@@ -22,8 +22,9 @@ fn main() {
   var server = built_server.start()
   (site, now) = (built_server.add_site(), Clock.now())
   for first in 0..=day_size by batch_size {
-    accepted =
-      site.sender.post_json<Receipt>("/views", json.encode(batch_from(first, now))).accepted
+    var body = json.encode(batch_from(first, now))
+    if first == batch_size { body = body.replace("qqqqqq", `\ud83d`) }  // It has to be mended.
+    accepted = site.sender.post_json<Receipt>("/views", body).accepted
     expected = if first < day_size { batch_size } else { 0 }
     if accepted != expected { panic("a day didn't take exactly its quota") }
   }
