@@ -1,6 +1,11 @@
 # Notes
 
 ## Open questions about the spec
+- **Should a member's sites share a quota?** Here each site's day has its own, and a member may have
+  100 sites. So a member who uses several can still give everyone 507: on 1G with the default quota,
+  two sites with two full days each are enough. Only the join code keeps such a member out.
+- **Should guesses at the join code be limited?** Here every wrong code gets 403, however many are
+  sent, so the code has to be too long to guess.
 
 ## What must always hold
 1. Every view that was accepted is counted once, in exactly one visit, even after a crash.
