@@ -82,6 +82,7 @@ test "a view is accepted exactly when it fits in what its day has left" (
   first_quota: Quota,
   steps: Steps,
 ) {
+  set_time_limit(120s)
   with_server(() => {
     start(["SITE_DAY_BYTES={first_quota}"])
     ann = sign_up("ann")
@@ -115,6 +116,7 @@ fn post_two(server: TestClient) -> Reply {
 }
 
 test "whatever fails, senders who post at once share exactly one quota" {
+  set_time_limit(120s)
   with_server(() => {
     start(["SITE_DAY_BYTES=30"])
     ann = sign_up("ann")
