@@ -1,11 +1,7 @@
 # Notes
 
 ## Open questions about the spec
-- **Should a member's sites share a quota?** Here each site's day has its own, and a member may have
-  100 sites. So a member who uses several can still give everyone 507: on 1G with the default quota,
-  two sites with two full days each are enough. Only the join code keeps such a member out.
-- **Should guesses at the join code be limited?** Here every wrong code gets 403, however many are
-  sent, so the code has to be too long to guess.
+None.
 
 ## What must always hold
 1. Every view that was accepted is counted once, in exactly one visit, even after a crash.
@@ -15,16 +11,21 @@
 4. Once a day has closed, only totals and sketches are left of its visitors.
 5. Someone who comes on several days is one visitor, and a number of visitors is always labeled as an
    estimate.
-6. Only I and the guests I've invited can see my site's figures. Only my servers can add to them, and
-   only I can manage the site.
+6. Only I and the guests I've invited can see my site's figures and goals. Only my servers can add to
+   the figures, and only I can manage the site and its goals.
 7. No text that a visitor's browser supplied keeps another view in its batch from being counted.
 8. Where there's a join code, nobody gets an account without it.
 9. No view is accepted that takes my site's day over its quota, even after a crash or with several
    senders at once.
+10. A visit counts at most once at each step of a goal, and only if it reached the step before, so
+    conversions never exceed visits.
+11. From its first date on, a goal's figures don't depend on the order in which it and the views
+    arrived, and closing a day changes none of them.
+12. Making or deleting a goal changes no other figure.
 
 ## Other rules
 - A join code is compared exactly, with its case and spaces. A `code` that isn't text, or a body that
-  can't be read, counts as no code.
+  can't be read, counts as no code. Every wrong code gets 403, however many are sent.
 - A site's domain and time zone can't be changed. Nobody checks that its owner controls the domain.
 - A page is its path, without a query, a fragment, `;` parameters, dot segments or extra slashes, and
   with one spelling of its escapes. Its case is kept. A site whose pages differ only by `?id=` has to
@@ -49,6 +50,7 @@
 - A visitor's ID has 1 to 256 bytes, and a cleaned page up to 2,048.
 - A member has at most 100 sites. A site has at most 100 guests, 100 keys and 1,000,000 views a day,
   and 1,000 a day from one visitor.
+- Quotas are per site, so a member who fills several sites' days can still give everyone 507.
 - A new `SITE_DAY_BYTES` applies at once to the days that are open, and takes back no view. Views that
   were saved before there was a quota in bytes count as nothing.
 - A batch that gets 413 has to be split. Even a small one can, since each accepted view saves its
@@ -56,13 +58,19 @@
 - While half of the server's memory is in use, every site's views get 507. The rest is kept for
   reports and for closing days, which frees it.
 - An open day keeps a hash of each ID, under a secret of the site's. The store's files can hold what
-  was removed for a day longer, as a day closes or a site is deleted. Backups aren't erased.
+  was removed for a day longer, as a day closes or a site or a goal is deleted. Backups aren't erased.
 - A small sketch may hint at who was in it, even after its day has closed.
-- Rows by page are ranked by views, and the others by visits, except that dates are in order. A day
-  with no matching views has no row. `bounce_rate` is null where there were no visits.
+- Rows by page are ranked by views, and the others by visits, except that dates are in order. With a
+  goal, conversions come before either. A day with no matching views has no row. `bounce_rate` is null
+  where there were no visits.
+- A step of `/` with `below` matches every page of the site's own host, and none on a subdomain.
+- A goal's `first_date` can be in the future, if today has views from before there were goals, or the
+  clock was set back. A report on it with no `to` then gets 400 until that date.
+- An empty `goal=` is no goal, as an empty filter is no filter.
 - A day with no views is final once the server has saved a time at or after its closing, which it does
   every minute. Until then its first view may still be being saved.
 - A report that would take over a minute or 1 GiB is refused, so ask for fewer days.
 - An invitation needs no consent. It takes effect at once, and lasts until the guest is removed or
   leaves. An owner can tell from it whether a name is a member's.
-- A stranger gets 404 for a site, and a guest gets 403 for what only the owner may do.
+- A stranger gets 404 for a site, and a guest gets 403 for what only the owner may do. For a new goal,
+  those come before a 400, which comes before a 409.
