@@ -1,0 +1,43 @@
+// Tests that start the server on the data folder in test/before_goals/. The last build that had no
+// goals wrote it in a scene, at noon on 2 March 2027.
+//
+// Ann's site quiet.example has no views. Her example.com has one on 28 February, which has closed.
+// On 2 March, `a` saw /shop at 09:00 from Google, /cart at 09:50 and /thanks at 09:55, and `b` saw
+// /shop at 09:00 and /cart at 09:01.
+import server/scenarios { kill, start }
+import ./main as server
+import ./scenes { add_server, log_in, post_views, rows_of, set_clock, total_of, view_of }
+
+with scenarios
+
+const old_files = embed "../test/before_goals/"
+const busy_site = "/sites/548d322f67af537d83b5faa4f04779c8"
+
+fn with_old_data(scene: fn()) {
+  paths = old_files.map(((name, _)) => "data/{name}")
+  var files = List<(Str, [u8])>()
+  for i, (_, bytes) in old_files { files.push((paths[i], bytes)) }
+  scenarios.run(server.main, autostart: false, files: files, () => {
+    set_clock("02T12:01")
+    start([])
+    scene()
+  })
+}
+
+test "old data gives the reports that it did, and a late view still joins two of its visits" {
+  with_old_data(() => {
+    (ann, path) = (log_in("ann"), "{busy_site}/report?to=2027-03-02&by=page")
+    expect total_of(ann.get(path)) == "6 4 2 ~2"
+    expect rows_of(ann.get(path))
+      == ["/cart 2 1 0 ~2", "/shop 2 2 1 ~2", "/ 1 1 1 ~1", "/thanks 1 0 0 ~1"]
+
+    _ = post_views(add_server(ann, busy_site), [view_of("a", "02T09:25", "/cart")])
+    joined: List<Text> = ["/cart 3 0 0 ~2", "/shop 2 2 0 ~2", "/ 1 1 1 ~1", "/thanks 1 0 0 ~1"]
+    expect rows_of(ann.get(path)) == joined
+
+    kill()
+    start([])
+    set_clock("04T00:00")
+    expect ann.get(path).json_at("is_final") == "true" and rows_of(ann.get(path)) == joined
+  })
+}

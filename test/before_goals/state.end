@@ -1,0 +1,2 @@
+
+85733438 12757 21 2 9550
