@@ -10,13 +10,28 @@ pub data View { at: Moment, page: Text, source: Source }
 // The bytes that it uses of its day's quota. Its own source counts, whichever visit it joins.
 pub fn View.size(self) -> Int { @page.size + @source.name.size }
 
-// The whole visit is credited to the source of its first view. `later_pages` has a page for each
-// of its other views, in no particular order.
-pub type Visit { pub readonly entry: View, pub readonly later_pages: List<Text>, last_at: Moment }
+// A view that isn't its visit's first. Their times weren't saved before there were goals.
+pub data LaterView { page: Text, at: Moment? }
+
+// The whole visit is credited to the source of its first view. `later` has its other views, in no
+// particular order.
+pub type Visit { pub readonly entry: View, pub readonly later: List<LaterView>, last_at: Moment }
   claim @entry.at <= @last_at
 
-pub Visit is store.Row
 pub Visit is Equal
+
+pub Visit is store.Row {
+  version = 2
+  fn upgrade(take saved: VisitV1) -> Visit {
+    later = saved.later_pages.map(page => LaterView { page, at: none })
+    Visit { entry: saved.entry, later, last_at: saved.last_at }
+  }
+}
+
+type VisitV1 { entry: View, later_pages: List<Text>, last_at: Moment }
+  claim @entry.at <= @last_at
+
+pub VisitV1 is store.Row
 
 // One visitor's visits on one day, earliest first.
 pub type Trail { pub readonly visits: List<Visit> }
@@ -35,9 +50,9 @@ pub fn Trail.new() -> Trail {
   Trail { visits: [] }
 }
 
-pub fn Trail.view_count(self) -> Int { @visits.sum(visit => 1 + visit.later_pages.size) }
+pub fn Trail.view_count(self) -> Int { @visits.sum(visit => 1 + visit.later.size) }
 
-pub fn Visit.is_bounce(self) -> Bool { @later_pages.is_empty() }
+pub fn Visit.is_bounce(self) -> Bool { @later.is_empty() }
 
 // What a view is to its visit: the only one, the first of several, or one of the others.
 pub type Part = bounce | entry | later
@@ -57,18 +72,18 @@ pub fn Trail.counted_views(self) -> List<CountedView> {
   for visit in @visits {
     part: Part = if visit.is_bounce() { :bounce } else { :entry }
     views.push(CountedView { page: visit.entry.page, source: visit.entry.source, part })
-    for page in visit.later_pages {
-      views.push(CountedView { page, source: visit.entry.source, part: :later })
+    for later in visit.later {
+      views.push(CountedView { page: later.page, source: visit.entry.source, part: :later })
     }
   }
 
   views
 }
 
-spec fn views_in(visit: Visit) -> Int { 1 + visit.later_pages.size }
+spec fn views_in(visit: Visit) -> Int { 1 + visit.later.size }
 
 spec fn Visit.views_of(self, page: Str) -> Int {
-  Int(@entry.page == page) + @later_pages.count(later => later == page)
+  Int(@entry.page == page) + @later.count(view => view.page == page)
 }
 
 spec fn views_of(visits: [Visit], page: Str) -> Int { visits.sum(visit => visit.views_of(page)) }
@@ -129,7 +144,7 @@ pub fn Trail.add(edit self, take view: View) {
 
   time = view.at
   at = @visits.find_where(visit => time - visit.last_at <= max_pause) else @visits.size
-  var joined = Visit { entry: view, later_pages: [], last_at: time }
+  var joined = Visit { entry: view, later: [], last_at: time }
   while at < @visits.size and @visits[at].entry.at - time <= max_pause {
     invariant at <= @visits.size <= before.size and joined.entry.at <= time <= joined.last_at
     invariant every i in 0..at { joined.entry.at - @visits[i].last_at > 30m }
@@ -179,13 +194,13 @@ fn join(take one: Visit, take other: Visit) -> Visit {
   claim result.entry.at == min((old one).entry.at, (old other).entry.at)
   claim result.last_at == max((old one).last_at, (old other).last_at)
 
-  Visit { entry: mine, later_pages: my_pages, last_at: my_last } = take one
-  Visit { entry: theirs, later_pages: their_pages, last_at: their_last } = take other
-  (entry, later) = if comes_first(mine, theirs) { (mine, theirs) } else { (theirs, mine) }
-  var later_pages = my_pages
-  later_pages.append(their_pages)
-  later_pages.push(later.page)
-  Visit { entry, later_pages, last_at: max(my_last, their_last) }
+  Visit { entry: mine, later: my_later, last_at: my_last } = take one
+  Visit { entry: theirs, later: their_later, last_at: their_last } = take other
+  (entry, displaced) = if comes_first(mine, theirs) { (mine, theirs) } else { (theirs, mine) }
+  var later = my_later
+  later.append(their_later)
+  later.push(LaterView { page: displaced.page, at: displaced.at })
+  Visit { entry, later, last_at: max(my_last, their_last) }
 }
 
 // Logs often have only whole seconds, so ties are settled by the views themselves and never by

@@ -23,7 +23,7 @@ test "a late view joins two bounces into one visit that isn't" {
   expect trail.visits is [visit]
     and not visit.is_bounce()
     and visit.entry == view_at(0m, "/a", :search)
-    and visit.later_pages.sorted() == ["/b", "/c"]
+    and visit.later.map(view => view.page).sorted() == ["/b", "/c"]
 }
 
 test "of two views at one time, the one from outside is the entry" {
@@ -54,6 +54,7 @@ test "views in any order give the visits that sorting them would" (
   expect visits.size == expected.size
   for i, run in expected {
     expect visits[i].entry == run[0] and visits[i].last_at == run[run.size - 1].at
-    expect visits[i].later_pages.sorted() == run[1..].map(view => view.page).sorted()
+    expect visits[i].later.map(view => (view.at else panic("it has a time"), view.page)).sorted()
+      == run[1..].map(view => (view.at, view.page)).sorted()
   }
 }
