@@ -54,6 +54,19 @@ pub fn Trail.view_count(self) -> Int { @visits.sum(visit => 1 + visit.later.size
 
 pub fn Visit.is_bounce(self) -> Bool { @later.is_empty() }
 
+pub data TimedView { page: Str, at: Moment }
+
+// All of its views, in no particular order.
+pub fn Visit.timed_views(self) -> List<TimedView> {
+  var views: List<TimedView> = [TimedView { page: @entry.page, at: @entry.at }]
+  for view in @later {
+    at = view.at else panic("no goal counts a day that has views without times")
+    views.push(TimedView { page: view.page, at })
+  }
+
+  views
+}
+
 // What a view is to its visit: the only one, the first of several, or one of the others.
 pub type Part = bounce | entry | later
 

@@ -1,0 +1,74 @@
+// A goal is some pages that a visit should go through in order. This says how far a visit got.
+import json { Json }
+import time { Date }
+import ./visits { TimedView }
+
+pub type Name = Text
+  where 1 <= it.size <= 64 and it.bytes.all(byte => byte is 'a'..='z' | '0'..='9' | '-' | '_'),
+    "must have 1 to 64 characters from a-z, 0-9, - and _"
+
+pub data Step is Json { page: Text, below: Bool = false }
+pub type Steps = List<Step> where 1 <= it.size <= 5
+
+// Its figures are stored under `id`, so that a new goal can take its name while they're erased.
+pub data Goal { id: Text, steps: Steps, first_date: Date }
+
+// Both pages are cleaned, so only a host's root ends in a slash, and only a page on the site's own
+// host begins with one.
+fn Step.matches(self, page: Str) -> Bool {
+  rest = page.strip_prefix(@page) else return false
+  rest.is_empty() or (@below and (rest.starts_with("/") or @page.ends_with("/")))
+}
+
+// Whether some views match the first `count` steps in order of time, with none later than `end`.
+spec fn reaches(steps: [Step], count: Int, views: [TimedView], end: Moment) -> Bool {
+  if count <= 0 { return true }
+  count <= steps.size and any view in views {
+    view.at <= end
+      and steps[count - 1].matches(view.page)
+      and reaches(steps, count - 1, views, view.at)
+  }
+}
+
+// How many of the steps a visit with these views reached. They may be in any order.
+pub fn steps_reached(steps: [Step], views: [TimedView]) -> Size {
+  claim result <= steps.size
+
+  // Some choice of views gets that far, and none gets further.
+  claim result == 0 or any end: Moment { reaches(steps, result, views, end) }
+  claim every end: Moment { not reaches(steps, result + 1, views, end) }
+
+  // Taking each step as early as possible leaves the most views for the others.
+  var since: Moment? = none
+  for taken, step in steps {
+    invariant (since is none) == (taken == 0)
+    invariant every end: Moment {
+      reaches(steps, taken, views, end) == ((since else end) <= end)
+    }
+
+    since = first_match(step, views, since)
+    if since is none { return taken }
+  }
+
+  steps.size
+}
+
+spec fn can_serve(view: TimedView, step: Step, since: Moment?) -> Bool {
+  (since else view.at) <= view.at and step.matches(view.page)
+}
+
+fn first_match(step: Step, views: [TimedView], since: Moment?) -> Moment? {
+  claim result is none or any view in views { can_serve(view, step, since) and result == view.at }
+  claim every view in views {
+    if can_serve(view, step, since) { result is some(at) and at <= view.at }
+  }
+
+  var first: Moment? = none
+  for view in views {
+    if (since else view.at) <= view.at <= (first else view.at) and step.matches(view.page) {
+      first = view.at
+    }
+  }
+
+  first
+}
