@@ -45,14 +45,15 @@ spec fn is_invited(state: State, member_id: Str, site_id: Str) -> Bool {
 }
 
 // Permission to manage a site.
-pub check Owner { pub site_id: Text }
+pub check Owner { pub site_id: Text, pub site: Site }
 
 pub fn owner(state: State, caller: SignedIn<Text>, site_id: Str) -> Owner {
   claim succeeds == owns(state, caller.id, site_id)
   claim if succeeds { result.site_id == site_id }
 
-  if viewer(state, caller, site_id).role is not :owner { fail error.forbidden() }
-  Owner { site_id }
+  seen = viewer(state, caller, site_id)
+  if seen.role is not :owner { fail error.forbidden() }
+  Owner { site_id, site: seen.site }
 }
 
 // Returns the guest's key. The owner may remove any guest, and a guest may leave.

@@ -17,3 +17,6 @@ pub fn Calendar.date_of(self, at: Moment) -> Date { @zone.to_local(at).date }
 pub fn Calendar.closes_at(self, date: Date) -> Moment? {
   @zone.start_of_day(try date.plus_days(1)) + grace
 }
+
+// The earliest day whose closing time hasn't come.
+pub fn Calendar.first_open_date(self, now: Moment) -> Date { @date_of(now - grace) }

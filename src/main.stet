@@ -12,6 +12,7 @@ import server/saved_state
 import server/saved_state_disk
 import ./access { JoinCode }
 import ./accounts
+import ./goal_routes
 import ./guest_routes
 import ./key_routes
 import ./privacy
@@ -29,6 +30,7 @@ fn add_routes(edit router: http.Router<Text>) {
   site_routes.add_routes(edit router)
   guest_routes.add_routes(edit router)
   key_routes.add_routes(edit router)
+  goal_routes.add_routes(edit router)
   view_routes.add_routes(edit router)
   report_routes.add_routes(edit router)
   router.background(() => jobs.when_due(database, s => s.traffic.closing_times(), close_day))

@@ -13,7 +13,7 @@ import ./report { Grouping, Question }
 import ./source { Source }
 import ./visits { View }
 import ./scenes {
-  add_server, add_site, log_in, post_views, set_clock, sign_up, view_of, with_server,
+  add_goal, add_server, add_site, log_in, post_views, set_clock, sign_up, view_of, with_server,
 }
 import ./totals { Detail }
 
@@ -25,6 +25,7 @@ fn set_up_customer(name: Str) -> Customer {
   site = add_site(owner, "{name}.example")
   server = add_server(owner, site)
   _ = post_views(server, [view_of("a", "01T08:00", "/{name}", "https://{name}-friend.example")])
+  _ = add_goal(owner, site, "{name}-goal", ["/{name}"])
   (guest, former) = (sign_up("{name}-guest"), sign_up("{name}-former"))
   _ = invite(owner, site, guest.name)
   former_id = invite(owner, site, former.name)
@@ -33,6 +34,7 @@ fn set_up_customer(name: Str) -> Customer {
     refused: [
       (guest, "GET POST DELETE /sites/:site_id/keys/*"),
       (guest, "GET POST /sites/:site_id/guests"),
+      (guest, "POST DELETE /sites/:site_id/goals/*"),
     ],
     leavers: [
       (spare, spare.new_request("POST", "/logout", "")),

@@ -6,12 +6,13 @@
 // /shop at 09:00 and /cart at 09:01.
 import server/scenarios { kill, start }
 import ./main as server
-import ./scenes { add_server, log_in, post_views, rows_of, set_clock, total_of, view_of }
+import ./scenes { add_server, buy_goal, log_in, post_views, rows_of, set_clock, total_of, view_of }
 
 with scenarios
 
 const old_files = embed "../test/before_goals/"
 const busy_site = "/sites/548d322f67af537d83b5faa4f04779c8"
+const quiet_site = "/sites/204a6e55173d92d57e0e12970386cd92"
 
 fn with_old_data(scene: fn()) {
   paths = old_files.map(((name, _)) => "data/{name}")
@@ -39,5 +40,17 @@ test "old data gives the reports that it did, and a late view still joins two of
     start([])
     set_clock("04T00:00")
     expect ann.get(path).json_at("is_final") == "true" and rows_of(ann.get(path)) == joined
+  })
+}
+
+test "a goal starts after the days that have old views, even once they have new ones too" {
+  with_old_data(() => {
+    ann = log_in("ann")
+    sender = add_server(ann, busy_site)
+    expect post_views(sender, [view_of("a", "02T09:25", "/cart")]).int_at("accepted") == 1
+    expect ann.post("{busy_site}/goals", buy_goal).text_at("first_date") == "2027-03-03"
+    expect ann.post("{quiet_site}/goals", buy_goal.replace("example.com", "quiet.example"))
+        .text_at("first_date")
+      == "2027-03-01"
   })
 }

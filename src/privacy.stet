@@ -1,14 +1,19 @@
 // Proves that asking about a site tells a stranger nothing. Nothing calls this code.
 import error
 import server/http { SignedIn }
+import ./goal_routes { GoalsResponse }
 import ./report_routes { ReportResponse, Wanted }
 import ./site_routes { SiteResponse }
 import ./state { State }
 
 // Every GET that a site's guests may make too. Add a case for each new one.
-pub type Get = site | report(Wanted)
+pub type Get = site | goals | report(Wanted)
 
-type Outcome = site(SiteResponse) | report(ReportResponse) | refused(error.Error)
+type Outcome =
+  | site(SiteResponse)
+  | goals(GoalsResponse)
+  | report(ReportResponse)
+  | refused(error.Error)
 
 // Take any two states in which the caller is a stranger to this site. They may differ in its
 // traffic, its owner and guests, and whether it exists. The caller gets the same refusal in both.
@@ -46,6 +51,7 @@ fn outcome_of(
 ) -> Outcome {
   match get {
     :site => Outcome.site(site_routes.response_for(state, caller, site_id))
+    :goals => :goals(goal_routes.response_for(state, caller, site_id))
     :report(wanted) => :report(report_routes.response_for(state, caller, site_id, wanted, now))
   } catch refusal {
     :refused(refusal)

@@ -28,6 +28,17 @@ pub fn add_server(owner: TestClient, site: Str) -> TestClient {
   as_user("{owner.name}'s server").with_header("authorization", "Bearer {key}")
 }
 
+// The JSON of a goal that goes from anywhere in /shop, through /cart, to /thanks.
+pub const buy_goal = """
+  \{"name": "buy", "steps": [\{"page": "https://www.example.com/shop/", "below": true},
+    \{"page": "/cart?x=1"}, \{"page": "/thanks"}]}
+  """
+
+pub fn add_goal(owner: TestClient, site: Str, name: Str, pages: [Str]) -> Reply {
+  steps = pages.map(page => json.object().put("page", page).finish())
+  owner.post("{site}/goals", "\{\"name\":{json.quote(name)},\"steps\":[{steps.join(",")}]}")
+}
+
 // A view's JSON. `at` is a time in March 2027, such as "01T08:30".
 pub fn view_of(visitor: Str, at: Str, url: Str = "/", referrer: Str = "") -> Text {
   json.object()

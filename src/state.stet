@@ -7,6 +7,7 @@ import ./traffic { Traffic }
 
 const max_sites_per_owner = 100
 const max_guests_per_site = 100
+const max_goals_per_site = 20
 const invitations_per_step = 1_000
 
 pub data SiteIndexes { owner: store.Index<Text> }
@@ -117,5 +118,27 @@ pub State is saved_state.Stored {
       few_enough,
       message: "The site has too many guests.",
     )
+
+    goals_by_owner = traffic.goals.all_changes(
+      before.traffic.goals,
+      ((site_id, _), old_goal, new_goal) => {
+        is_owner = sites.get(site_id)?.owner == tx.user_id
+        match (old_goal, new_goal) {
+          (none, some(_)) => is_owner
+          (some(_), none) => is_owner or before.traffic.discarded.has(site_id)
+          else => old_goal == new_goal
+        }
+      },
+    )
+
+    tx.guard_rule(
+      "only a site's owner makes or deletes a goal, and nobody edits one",
+      goals_by_owner,
+    )
+    few_goals = traffic.goals.all_changes(before.traffic.goals, ((site_id, _), _, _) => {
+      traffic.goals.count_under(site_id) <= max_goals_per_site
+    })
+
+    tx.guard_rule("a site has at most 20 goals", few_goals, message: "The site has too many goals.")
   }
 }

@@ -1,12 +1,15 @@
 // These tests break each rule in `State.rules` on purpose. The routes never do, so nothing else
 // would notice if a rule were weakened or removed.
+import time { Date }
+import ./goal { Goal, Step }
 
 // Returns whether the rules let `user_id` make this edit, when Ann has the site "s", with Cy as its
-// guest.
+// guest and the goal "buy".
 fn is_allowed(user_id: Str, make_edit: fn(edit State)) -> Bool {
   var before = State {}
   put_site(edit before, "s", "ann")
   put_guest(edit before, "s", "cy")
+  add_goal(edit before, "s", "buy")
   var after = copy before, tx = saved_state.fake_tx(user_id, Moment.epoch())
   make_edit(edit after)
   saved_state.run_rules(before, after, edit tx)
@@ -48,6 +51,29 @@ test "only its owner adds or removes a site, and nobody edits one" {
   expect not is_allowed("bo", state => put_site(edit state, "t", "ann"))
   expect not is_allowed("bo", state => put_site(edit state, "s", "bo"))
   expect not is_allowed("ann", state => put_site(edit state, "s", "bo"))
+}
+
+fn add_goal(edit state: State, site_id: Str, name: Str, page: Str = "/") {
+  goal = Goal { id: name, steps: [Step { page }], first_date: Date.from_day_number(0) }
+  state.traffic.add_goal((site_id, name), goal)
+}
+
+fn delete_goal(edit state: State) { expect state.traffic.delete_goal(("s", "buy")) }
+
+test "only a site's owner makes or deletes a goal, and nobody edits one" {
+  user = each("ann", "bo", "cy", "")
+  expect is_allowed(user, state => add_goal(edit state, "s", "new")) == (user == "ann")
+  expect is_allowed(user, state => delete_goal(edit state)) == (user == "ann")
+  expect not is_allowed(user, state => add_goal(edit state, "no site", "new"))
+  expect not is_allowed(user, state => {
+    delete_goal(edit state)
+    add_goal(edit state, "s", "buy", "/other")
+  })
+}
+
+test "a site has at most 20 goals" {
+  expect is_allowed("ann", state => for i in 1..20 { add_goal(edit state, "s", "{i}") })
+  expect not is_allowed("ann", state => for i in 1..21 { add_goal(edit state, "s", "{i}") })
 }
 
 test "settled_at is only set to the time of its change" {

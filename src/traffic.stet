@@ -3,9 +3,13 @@
 //
 // An open day is a trail of visits for each visitor. Closing it moves those into its totals, a few
 // at a time. A report adds up both, so it's the same before, during and after.
+part traffic_goals
+
 import time { Date }
 import server/saved_state { Tx }
 import server/store
+import ./calendar { Calendar }
+import ./goal { Goal }
 import ./intake { Arrival, Refusal }
 import ./tally { Tally }
 import ./totals { Detail, TotalKey }
@@ -34,6 +38,7 @@ pub data Day {
   in_totals: Size = 0,
   closing_steps: Size = 0,
   bytes: Size = 0,  // This leaves out views that were saved before there was a quota of bytes.
+  has_times: Bool = false,  // This is false if it has views from before there were goals.
 } where in_totals <= views
 
 // A day that has begun to close stays closed, even if the clock is set back.
@@ -77,6 +82,7 @@ pub type Traffic {
   totals: store.Table<TotalKey, Tally, store.OnDisk> = store.Table(),
   pub readonly discarded: store.Table<Text, Discarded, store.InMemory, DiscardedIndexes> =
     store.Table(),
+  pub readonly goals: store.Table<GoalKey, Goal> = store.Table(),
 }
 
 pub Traffic is store.Tables { may edit }
@@ -123,7 +129,8 @@ pub fn Traffic.record(
     }
 
     Arrival { date, closes_at, visitor, view } = arrival
-    edit day = days.get_or_insert_by(date, () => @days.get((site_id, date)) else Day { closes_at })
+    edit day = days.get_or_insert_by(date, () => @days.get((site_id, date))
+      else Day { closes_at, has_times: true })
     edit trail = trails.get_or_insert_by(
       (date, visitor),
       () => @trails.get((site_id, date, visitor)) else Trail(),
@@ -210,12 +217,14 @@ pub fn Traffic.discard(edit self, site_id: Str, now: Moment) {
 }
 
 pub fn Traffic.purge_some(edit self, site_id: Str, step_size: Int = usual_step_size) {
-  Traffic { days: _, trails: _, totals: _, discarded: _ } = self  // List a new table here too.
+  // List a new table here too.
+  Traffic { days: _, trails: _, totals: _, discarded: _, goals: _ } = self
 
   // The days go first, so that none is left trying to close without its trails.
   has_removed = not @days.remove_range(:under(site_id), step_size).is_empty()
     or not @trails.remove_range(:under(site_id), step_size).is_empty()
     or not @totals.remove_range(:under(site_id), step_size).is_empty()
+    or not @goals.remove_range(:under(site_id), step_size).is_empty()
   if has_removed {
     _ = @discarded.update(site_id, discarded => discarded.next_step_at += 1ms)
   } else {
@@ -272,11 +281,13 @@ fn Day.may_follow(self, was: Day) -> Bool {
 
 // The other rules for a change from `before` to this. They leave out discarded sites.
 pub fn Traffic.guard_rules(self, before: Traffic, edit tx: Tx) {
-  Traffic { days: _, trails: _, totals: _, discarded: _ } = self  // A new table needs rules too.
+  // A new table needs rules too.
+  Traffic { days: _, trails: _, totals: _, discarded: _, goals: _ } = self
   @guard_days(before, edit tx)
   trails = @trail_changes(before)
   @guard_trails(before, trails, edit tx)
   @guard_totals(before, trails.removed, edit tx)
+  @guard_goals(before, edit tx)
 }
 
 fn Traffic.guard_days(self, before: Traffic, edit tx: Tx) {

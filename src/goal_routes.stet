@@ -1,0 +1,70 @@
+// The routes that make, list and delete a site's goals.
+import codec
+import error
+import json { Json }
+import time { Date }
+import server/http { Created, Reply, Request, Response, SignedIn }
+import server/verbs { Verbs }
+import ./access
+import ./address
+import ./goal { Goal, Name, Step, Steps }
+import ./state { State, database }
+
+pub fn add_routes(edit router: http.Router<Text>) {
+  router.write("POST /sites/:site_id/goals", create)
+  router.read("GET /sites/:site_id/goals", list)
+  router.write("DELETE /sites/:site_id/goals/:name", delete)
+}
+
+data NewGoal is Json { name: Name, steps: Steps }
+pub data GoalResponse is Json { name: Text, steps: Steps, first_date: Date }
+
+fn create(
+  caller: SignedIn<Text>,
+  request: Request,
+  site_id: Str,
+  sent: http.Later<NewGoal>,
+) -> Response {
+  id = codec.hex(Random.bytes(16))
+  database.write(request, caller, (state, tx) => {
+    site = access.owner(state, caller, site_id).site
+    new = sent.read()
+    steps = new.steps.map(step => cleaned(step, site.domain))
+    if state.traffic.goals.has((site_id, new.name)) {
+      fail error.conflict("The site already has a goal of that name.", code: "name_taken")
+    }
+
+    first_date = state.traffic.first_goal_date(site_id, site.calendar(), tx.now)
+    state.traffic.add_goal((site_id, new.name), Goal { id, steps, first_date })
+    Created(GoalResponse { name: new.name, steps, first_date }).respond()
+  })
+}
+
+fn cleaned(step: Step, domain: Str) -> Step {
+  page: Text? = address.page_of(step.page, domain) catch _ { none }
+  Step { ..step, page: error.check_field("steps", page, "must have pages on this site") }
+}
+
+pub data GoalsResponse is Json { goals: List<GoalResponse> }
+
+fn list(caller: SignedIn<Text>, request: Request, site_id: Str) -> GoalsResponse {
+  database.read(request, state => response_for(state, caller, site_id))
+}
+
+// privacy.stet covers this function and not the handler, so put any new logic here.
+pub fn response_for(state: State, caller: SignedIn<Text>, site_id: Str) -> GoalsResponse {
+  viewer = access.viewer(state, caller, site_id)
+  goals = state.traffic.goals.all().under(viewer.site_id).to_list().map((((_, name), goal)) => {
+    GoalResponse { name, steps: goal.steps, first_date: goal.first_date }
+  })
+
+  GoalsResponse { goals }
+}
+
+fn delete(caller: SignedIn<Text>, request: Request, site_id: Str, name: Str) -> Response {
+  database.write(request, caller, (state, _) => {
+    owner = access.owner(state, caller, site_id)
+    if not state.traffic.delete_goal((owner.site_id, name)) { fail error.not_found() }
+    http.empty(204)
+  })
+}
