@@ -11,6 +11,7 @@ pub data Step is Json { page: Text, below: Bool = false }
 pub type Steps = List<Step> where 1 <= it.size <= 5
 
 // Its figures are stored under `id`, so that a new goal can take its name while they're erased.
+// That's as random as a site's id, so no other goal or site has it.
 pub data Goal { id: Text, steps: Steps, first_date: Date }
 
 // Both pages are cleaned, so only a host's root ends in a slash, and only a page on the site's own

@@ -62,9 +62,9 @@ pub fn response_for(state: State, caller: SignedIn<Text>, site_id: Str) -> Goals
 }
 
 fn delete(caller: SignedIn<Text>, request: Request, site_id: Str, name: Str) -> Response {
-  database.write(request, caller, (state, _) => {
+  database.write(request, caller, (state, tx) => {
     owner = access.owner(state, caller, site_id)
-    if not state.traffic.delete_goal((owner.site_id, name)) { fail error.not_found() }
+    if not state.traffic.delete_goal((owner.site_id, name), tx.now) { fail error.not_found() }
     http.empty(204)
   })
 }

@@ -35,7 +35,7 @@ fn add_routes(edit router: http.Router<Text>) {
   report_routes.add_routes(edit router)
   router.background(() => jobs.when_due(database, s => s.traffic.closing_times(), close_day))
   router.background(
-    () => jobs.when_due(database, s => s.traffic.discarded.times(it => it.purging), purge_site)
+    () => jobs.when_due(database, s => s.traffic.discarded.times(it => it.purging), purge)
   )
   router.background(() => jobs.every(database, "settle", 1m, settle))
   router.health("/healthz", () => true)
@@ -45,9 +45,7 @@ fn close_day(edit state: State, edit _tx: saved_state.Tx, day: DayKey) {
   state.traffic.close_some(day)
 }
 
-fn purge_site(edit state: State, edit _tx: saved_state.Tx, site_id: Str) {
-  state.traffic.purge_some(site_id)
-}
+fn purge(edit state: State, edit _tx: saved_state.Tx, id: Str) { state.traffic.purge_some(id) }
 
 fn settle(edit state: State, edit tx: saved_state.Tx) { state.settled_at = tx.now }
 

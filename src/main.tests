@@ -212,7 +212,7 @@ test "the jobs close a day and purge a site in steps of at most 200" {
   stored.traffic.discard("s", closes_at)
   while stored.traffic.discarded.has("s") {
     before = stored.traffic_rows()
-    purge_site(edit stored, edit tx, "s")
+    purge(edit stored, edit tx, "s")
     expect before - stored.traffic_rows() <= 200
   }
 

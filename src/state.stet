@@ -122,12 +122,7 @@ pub State is saved_state.Stored {
     goals_by_owner = traffic.goals.all_changes(
       before.traffic.goals,
       ((site_id, _), old_goal, new_goal) => {
-        is_owner = sites.get(site_id)?.owner == tx.user_id
-        match (old_goal, new_goal) {
-          (none, some(_)) => is_owner
-          (some(_), none) => is_owner or before.traffic.discarded.has(site_id)
-          else => old_goal == new_goal
-        }
+        before.sites.get(site_id)?.owner == tx.user_id and (old_goal is none or new_goal is none)
       },
     )
 

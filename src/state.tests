@@ -54,11 +54,13 @@ test "only its owner adds or removes a site, and nobody edits one" {
 }
 
 fn add_goal(edit state: State, site_id: Str, name: Str, page: Str = "/") {
-  goal = Goal { id: name, steps: [Step { page }], first_date: Date.from_day_number(0) }
+  goal = Goal { id: "{name}{page}", steps: [Step { page }], first_date: Date.from_day_number(0) }
   state.traffic.add_goal((site_id, name), goal)
 }
 
-fn delete_goal(edit state: State) { expect state.traffic.delete_goal(("s", "buy")) }
+fn delete_goal(edit state: State) {
+  expect state.traffic.delete_goal(("s", "buy"), Moment.epoch())
+}
 
 test "only a site's owner makes or deletes a goal, and nobody edits one" {
   user = each("ann", "bo", "cy", "")

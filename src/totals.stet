@@ -21,9 +21,15 @@ pub table detail_for(needs_page: Bool, needs_source: Bool) -> Detail {
   true  | true  => :page_and_source
 }
 
-// The site's id, the date, the detail's name, the page, the source's name and the channel's name.
-// The parts that the detail doesn't have are "".
+// The site's or the goal's id, the date, the detail's name, the page, the source's name and the
+// channel's name. The parts that the detail doesn't have are "".
 pub type TotalKey = (Text, Date, Text, Text, Text, Text)
+
+pub fn Detail.key(self, id: Str, date: Date, page: Str, source: Source) -> TotalKey {
+  name = if @has_source { source.name[..] } else { "" }
+  channel = if @has_source { source.channel.name } else { "" }
+  (id, date, @name, if @has_page { page } else { "" }, name, channel)
+}
 
 pub fn add_trail(
   edit totals: Map<TotalKey, Tally>,
@@ -120,10 +126,7 @@ fn add_view(
       }
     }
 
-    page = if detail.has_page { view.page } else { "" }
-    name = if detail.has_source { view.source.name[..] } else { "" }
-    channel = if detail.has_source { view.source.channel.name } else { "" }
-    key: TotalKey = (site_id, date, detail.name, page, name, channel)
+    key = detail.key(site_id, date, view.page, view.source)
     prove is_about(key, site_id, date, view) and position_of(key.2) == at
     prove every other: TotalKey {
       if is_about(other, site_id, date, view) and position_of(other.2) == at { other == key }

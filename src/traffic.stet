@@ -9,7 +9,8 @@ import time { Date }
 import server/saved_state { Tx }
 import server/store
 import ./calendar { Calendar }
-import ./goal { Goal }
+import ./funnel { Funnel }
+import ./goal { Goal, steps_reached }
 import ./intake { Arrival, Refusal }
 import ./tally { Tally }
 import ./totals { Detail, TotalKey }
@@ -66,7 +67,7 @@ pub DayIndexes is store.Indexes<DayKey, Day> {
   }
 }
 
-// A deleted site whose traffic hasn't all been removed yet.
+// A deleted site or goal whose rows haven't all been removed yet. Its key is its id.
 pub data Discarded { next_step_at: Moment }
 pub data DiscardedIndexes { purging: store.Due }
 
@@ -82,7 +83,8 @@ pub type Traffic {
   totals: store.Table<TotalKey, Tally, store.OnDisk> = store.Table(),
   pub readonly discarded: store.Table<Text, Discarded, store.InMemory, DiscardedIndexes> =
     store.Table(),
-  pub readonly goals: store.Table<GoalKey, Goal> = store.Table(),
+  pub readonly goals: store.Table<GoalKey, Goal, store.InMemory, GoalIndexes> = store.Table(),
+  funnels: store.Table<TotalKey, Funnel, store.OnDisk> = store.Table(),
 }
 
 pub Traffic is store.Tables { may edit }
@@ -188,12 +190,16 @@ pub fn Traffic.closing_times(self) -> store.Times<DayKey> { @days.times(it => it
 pub fn Traffic.close_some(edit self, key: DayKey, step_size: Int = usual_step_size) {
   (site_id, date) = key
   var added = Map<TotalKey, Tally>(), moved = List<TrailKey>(), views = 0
+  var funnels = Map<TotalKey, Funnel>()
   for row in @trails.all().under((site_id, date)) {
     (trail_key, trail) = (row.key(), row.value())
     totals.add_trail(edit added, site_id, date, trail_key.2, trail)
+    @count_for_goals(edit funnels, trail_key, trail)
     moved.push(trail_key)
     views += trail.view_count()
-    if views >= step_size { break }
+
+    // A view can need three totals of its own. Goals multiply those, so they shorten the step.
+    if views >= step_size or added.size + funnels.size >= 3 * step_size { break }
   }
 
   for trail_key in moved { @trails.remove(trail_key) }
@@ -201,6 +207,10 @@ pub fn Traffic.close_some(edit self, key: DayKey, step_size: Int = usual_step_si
     var total = @totals.get(total_key) else Tally()
     total.merge(tally)
     @totals.put(total_key, total)
+  }
+
+  for total_key, funnel in funnels {
+    @funnels.put(total_key, merged(@funnels.get(total_key), funnel))
   }
 
   day = @days.get(key) else panic("a day that's due is there")
@@ -213,22 +223,23 @@ pub fn Traffic.close_some(edit self, key: DayKey, step_size: Int = usual_step_si
 
 // Has `purge_some` remove a deleted site's traffic, which may be too much for one change.
 pub fn Traffic.discard(edit self, site_id: Str, now: Moment) {
+  for key in @goals.all().under(site_id).keys() { _ = @delete_goal(key, now) }
   @discarded.insert(site_id, Discarded { next_step_at: now })
 }
 
-pub fn Traffic.purge_some(edit self, site_id: Str, step_size: Int = usual_step_size) {
+pub fn Traffic.purge_some(edit self, id: Str, step_size: Int = usual_step_size) {
   // List a new table here too.
-  Traffic { days: _, trails: _, totals: _, discarded: _, goals: _ } = self
+  Traffic { days: _, trails: _, totals: _, discarded: _, goals: _, funnels: _ } = self
 
   // The days go first, so that none is left trying to close without its trails.
-  has_removed = not @days.remove_range(:under(site_id), step_size).is_empty()
-    or not @trails.remove_range(:under(site_id), step_size).is_empty()
-    or not @totals.remove_range(:under(site_id), step_size).is_empty()
-    or not @goals.remove_range(:under(site_id), step_size).is_empty()
+  has_removed = not @days.remove_range(:under(id), step_size).is_empty()
+    or not @trails.remove_range(:under(id), step_size).is_empty()
+    or not @totals.remove_range(:under(id), step_size).is_empty()
+    or not @funnels.remove_range(:under(id), step_size).is_empty()
   if has_removed {
-    _ = @discarded.update(site_id, discarded => discarded.next_step_at += 1ms)
+    _ = @discarded.update(id, discarded => discarded.next_step_at += 1ms)
   } else {
-    @discarded.remove(site_id)
+    @discarded.remove(id)
   }
 }
 
@@ -282,12 +293,13 @@ fn Day.may_follow(self, was: Day) -> Bool {
 // The other rules for a change from `before` to this. They leave out discarded sites.
 pub fn Traffic.guard_rules(self, before: Traffic, edit tx: Tx) {
   // A new table needs rules too.
-  Traffic { days: _, trails: _, totals: _, discarded: _, goals: _ } = self
+  Traffic { days: _, trails: _, totals: _, discarded: _, goals: _, funnels: _ } = self
   @guard_days(before, edit tx)
   trails = @trail_changes(before)
   @guard_trails(before, trails, edit tx)
   @guard_totals(before, trails.removed, edit tx)
   @guard_goals(before, edit tx)
+  @guard_funnels(before, trails.funnels, edit tx)
 }
 
 fn Traffic.guard_days(self, before: Traffic, edit tx: Tx) {
@@ -337,8 +349,9 @@ fn Traffic.guard_totals(self, before: Traffic, removed: Map<TotalKey, Tally>, ed
 
 // What a change did to the trails. The rules share this, since each pass over them takes time.
 data TrailChanges {
-  growth: Map<DayKey, Int> = Map(),       // in views, for each day on which it wasn't 0
-  removed: Map<TotalKey, Tally> = Map(),  // the figures of the trails that are gone
+  growth: Map<DayKey, Int> = Map(),        // in views, for each day on which it wasn't 0
+  removed: Map<TotalKey, Tally> = Map(),   // the figures of the trails that are gone
+  funnels: Map<TotalKey, Funnel> = Map(),  // and how far their visits got
   all_saved_grew: Bool = true,
 }
 
@@ -351,6 +364,7 @@ fn Traffic.trail_changes(self, before: Traffic) -> TrailChanges {
       if gained <= 0 { changes.all_saved_grew = false }
     } else if old_trail is some(trail) and not before.discarded.has(site_id) {
       totals.add_trail(edit changes.removed, site_id, date, visitor, trail)
+      before.count_for_goals(edit changes.funnels, (site_id, date, visitor), trail)
     }
 
     true

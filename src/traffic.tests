@@ -1,4 +1,5 @@
 import json
+import ./goal { Step }
 import ./report { Grouping, Question }
 import ./source { Channel, Source }
 import ./state { State }
@@ -229,21 +230,116 @@ test "neither the order of views nor any step of closing changes a report" (draw
   expect traffic.days.all().values().all(day => day.in_totals == day.views)
 }
 
+fn any_page(id: Str) -> Goal {
+  Goal { id, steps: [Step { page: "/", below: true }], first_date: date }
+}
+
+fn Traffic.sizes(self) -> List<Int> {
+  [@days.size(), @trails.size(), @totals.size(), @goals.size(), @funnels.size()]
+}
+
 test "purging removes all of a site's rows, and no other site's" (drawn: List<Drawn>) {
   var traffic = Traffic()
   for site_id in ["s", "s2"] {
+    traffic.add_goal((site_id, "any"), any_page("{site_id}'s goal"))
     _ = traffic.record(site_id, [arrival(1)] + drawn.map(each => each.arrival()), noon)
     traffic.close_some((site_id, date), step_size: 1)
   }
 
-  sizes = [traffic.days.size(), traffic.trails.size(), traffic.totals.size()]
+  sizes = traffic.sizes()
   answers = all_answers(traffic)
   traffic.discard("s2", noon)
-  while traffic.discarded.has("s2") {
-    expect broken_rule_after(traffic, noon, after => after.purge_some("s2", step_size: 2)) == ""
-    traffic.purge_some("s2", step_size: 2)
+  while traffic.discarded.all().keys() is [id, ..] {
+    expect broken_rule_after(traffic, noon, after => after.purge_some(id, step_size: 2)) == ""
+    traffic.purge_some(id, step_size: 2)
   }
 
-  expect [traffic.days.size() * 2, traffic.trails.size() * 2, traffic.totals.size() * 2] == sizes
+  expect traffic.sizes().map(size => size * 2) == sizes
   expect all_answers(traffic) == answers
+}
+
+test "the rules refuse a goal that starts on a day that has begun to close, or has old views" {
+  var traffic = half_closed()
+  if each(false, true) {
+    traffic.edit_day(day => day = Day { views: 1, closes_at: closing_time })
+  }
+
+  expect broken_rule_after(traffic, noon, after => after.add_goal(("s", "any"), any_page("g")))
+    .contains("starts after")
+  next_day = Goal { ..any_page("g"), first_date: Date.from_day_number(1) }
+  expect broken_rule_after(traffic, noon, after => after.add_goal(("s", "any"), next_day)) == ""
+}
+
+fn half_closed_with_goal() -> Traffic {
+  var traffic = Traffic()
+  traffic.add_goal(("s", "any"), any_page("g"))
+  _ = traffic.record("s", [arrival(1), arrival(2)], noon)
+  traffic.close_some(("s", date), step_size: 1)
+  traffic
+}
+
+test "the rules refuse to keep a deleted goal's funnels, or to discard a live one's" {
+  (traffic, discarded) = (half_closed_with_goal(), Discarded { next_step_at: noon })
+  expect broken_rule_after(traffic, noon, after => _ = after.delete_goal(("s", "any"), noon)) == ""
+  expect broken_rule_after(traffic, noon, after => after.goals.remove(("s", "any")))
+    .contains("is discarded")
+  for id in ["g", "s"] {
+    expect broken_rule_after(traffic, noon, after => after.discarded.insert(id, discarded))
+      .contains("is discarded")
+  }
+}
+
+fn conversions_by(visitors: [u64]) -> Funnel {
+  var funnel = Funnel(any_page("g").steps)
+  for visitor in visitors { funnel.count(visitor, 1) }
+  funnel
+}
+
+test "the rules refuse a closing that gets any funnel's visits or converters wrong" {
+  key = each(Detail.all).key("g", date, "/", arrival(1).view.source)
+  right = conversions_by([1, 2])
+  for stored in [
+    some(right),
+    conversions_by([1]),
+    conversions_by([1, 1 << 60]),
+    conversions_by([1, 2, 2]),
+    none,
+  ] {
+    rule = broken_rule_after(half_closed_with_goal(), closing_time, traffic => {
+      traffic.close_some(("s", date))
+      if stored is some(funnel) {
+        traffic.funnels.put(key, funnel)
+      } else {
+        traffic.funnels.remove(key)
+      }
+    })
+
+    expect if stored == right { rule == "" } else { rule.contains("funnels change only") }
+  }
+}
+
+test "with 20 goals, a step of closing ends once it has 600 rows, and one of purging at 200" {
+  var traffic = Traffic()
+  for n in 0..20 { traffic.add_goal(("s", "{n}"), any_page("g{n}")) }
+  for n in 0..150 {
+    _ = traffic.record(
+      "s",
+      [Arrival { ..arrival(u64(n)), view: View { ..arrival(0).view, page: "/{n}" } }],
+      noon,
+    )
+  }
+
+  while traffic.trails.size() > 0 {
+    before = traffic.totals.size() + traffic.funnels.size()
+    traffic.close_some(("s", date))
+
+    // The last visit adds two rows for its page, and two for each goal.
+    expect traffic.totals.size() + traffic.funnels.size() - before < 600 + 42
+  }
+
+  expect traffic.funnels.size() == 20 * 302 and traffic.delete_goal(("s", "1"), noon)
+  traffic.purge_some("g1")
+  expect traffic.funnels.size() == 20 * 302 - 200
+  while traffic.discarded.has("g1") { traffic.purge_some("g1") }
+  expect traffic.funnels.size() == 19 * 302 and traffic.funnels.count_under("g1") == 0
 }

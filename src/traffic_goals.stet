@@ -1,7 +1,16 @@
-// The sites' goals.
+// The sites' goals, and their figures.
+//
+// Nothing is saved for a goal while a day is open, since the day's trails say how far each visit
+// got. Closing moves that into the goal's funnels, in the same steps as it fills the totals.
 part of traffic
 
 pub type GoalKey = (Text, Text)  // the site's id, and the goal's name
+
+pub data GoalIndexes { id: store.Index<Text> }
+
+pub GoalIndexes is store.Indexes<GoalKey, Goal> {
+  fn add_keys(edit self, _key: GoalKey, goal: Goal) { @id.add_unique(goal.id) }
+}
 
 // The earliest day from which on all of a site's views are still in its trails, with their times.
 pub fn Traffic.first_goal_date(self, site_id: Str, calendar: Calendar, now: Moment) -> Date {
@@ -25,13 +34,37 @@ pub fn Traffic.add_goal(edit self, key: GoalKey, take goal: Goal) {
   @goals.insert(key, goal)
 }
 
-// Returns false if there's no such goal.
-pub fn Traffic.delete_goal(edit self, key: GoalKey) -> Bool {
-  claim identical(self, Traffic { ..old self, goals: @goals })
+// Has `purge_some` remove its funnels. Returns false if there's no such goal.
+pub fn Traffic.delete_goal(edit self, key: GoalKey, now: Moment) -> Bool {
+  claim identical(self, Traffic { ..old self, goals: @goals, discarded: @discarded })
 
-  if not @goals.has(key) { return false }
+  goal = @goals.get(key) else return false
   @goals.remove(key)
+  @discarded.insert(goal.id, Discarded { next_step_at: now })
   true
+}
+
+// Counts a trail's visits for each goal that covers its day, under their entry pages and sources.
+fn Traffic.count_for_goals(self, edit funnels: Map<TotalKey, Funnel>, key: TrailKey, trail: Trail) {
+  (site_id, date, visitor) = key
+  for row in @goals.all().under(site_id) {
+    goal = row.value()
+    if date < goal.first_date { continue }
+    for visit in trail.visits {
+      reached = steps_reached(goal.steps, visit.timed_views())
+      if reached == 0 { continue }
+      for detail in Detail.all {
+        total_key = detail.key(goal.id, date, visit.entry.page, visit.entry.source)
+        funnels.get_or_insert_by(total_key, () => Funnel(goal.steps)).count(visitor, reached)
+      }
+    }
+  }
+}
+
+fn merged(take stored: Funnel?, gain: Funnel) -> Funnel {
+  var funnel = stored else return gain
+  funnel.merge(gain)
+  funnel
 }
 
 fn Traffic.guard_goals(self, before: Traffic, edit tx: Tx) {
@@ -41,4 +74,24 @@ fn Traffic.guard_goals(self, before: Traffic, edit tx: Tx) {
   })
 
   tx.guard_rule("a goal starts after every day that has closed or lacks times", starts_in_time)
+  goes_with_goal = @goals.all_old_rows(before.goals, goal => @discarded.has(goal.id))
+    and @discarded.all_changes(before.discarded, (id, _, _) => {
+      @goals.count_by(it => it.id, id) == 0 and @goals.count_under(id) == 0
+    })
+
+  tx.guard_rule("a goal is discarded when it or its site is deleted, and only then", goes_with_goal)
+}
+
+fn Traffic.guard_funnels(self, before: Traffic, gains: Map<TotalKey, Funnel>, edit tx: Tx) {
+  var changed = 0
+  as_expected = @funnels.all_changes(before.funnels, (key, old_funnel, new_funnel) => {
+    if before.discarded.has(key.0) { return new_funnel is none }
+    changed += 1
+    gains.get(key) is some(gain) and new_funnel == merged(old_funnel, gain)
+  })
+
+  tx.guard_rule(
+    "a goal's funnels change only by the visits of its days' removed trails",
+    as_expected and changed == gains.size,
+  )
 }
