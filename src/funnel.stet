@@ -1,7 +1,9 @@
 // How far some visits got through a goal's steps, which can be added to that for other visits.
+import json { Json }
 import server/store
 import ./goal { Steps }
-import ./sketch { Register, Sketch }
+import ./sketch { Estimate, Register, Sketch }
+import ./tally { Rate, rate_of }
 
 // `reached` has a number of visits for each step.
 pub type Funnel { pub readonly reached: List<Size>, converters: Sketch }
@@ -56,4 +58,26 @@ pub fn Funnel.merge(edit self, other: Funnel) {
 
   @converters.merge(other.converters)
   for step, visits in other.reached { @reached[step] += visits }
+}
+
+// A report with no goal leaves all of these out.
+pub data GoalFigures is Json {
+  reached: List<Size>? = none,
+  conversions: Size? = none,
+  conversion_rate: Rate?? = none,  // null if there were no visits
+  unique_converters: Estimate? = none,
+}
+
+// `visits` includes those that reached no step.
+pub fn Funnel.figures(self, visits: Size) -> GoalFigures {
+  claim result.reached == @reached and result.conversions == @reached.last()
+  claim (result.conversions, result.unique_converters) is (some(conversions), some(converters))
+    and every count in @reached { converters.estimate <= conversions <= count }
+
+  GoalFigures {
+    reached: @reached,
+    conversions: @conversions(),
+    conversion_rate: some(rate_of(@conversions(), visits)),
+    unique_converters: @converters.estimate(at_most: @conversions()),
+  }
 }

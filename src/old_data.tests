@@ -54,3 +54,16 @@ test "a goal starts after the days that have old views, even once they have new 
       == "2027-03-01"
   })
 }
+
+test "a goal counts from the day after the old views, whose own day still closes" {
+  with_old_data(() => {
+    ann = log_in("ann")
+    sender = add_server(ann, busy_site)
+    _ = ann.post("{busy_site}/goals", buy_goal)
+    expect ann.get("{busy_site}/report?goal=buy").text_at("message").contains("2027-03-03")
+    set_clock("04T00:00")
+    _ = post_views(sender, [view_of("a", "03T09:00", "/shop")])
+    expect total_of(ann.get("{busy_site}/report?goal=buy")) == "1 1 1 ~1 [1, 0, 0] ~0"
+    expect ann.get("{busy_site}/report?to=2027-03-02").json_at("is_final") == "true"
+  })
+}

@@ -2,6 +2,8 @@
 import format { Flat }
 import json { Json }
 import time { Date }
+import ./funnel { Funnel, GoalFigures }
+import ./goal { Goal, steps_reached }
 import ./source { Channel, Source }
 import ./tally { Figures, Tally }
 import ./totals { Detail }
@@ -18,6 +20,7 @@ pub data Question {
   source: Text? = none,
   channel: Channel? = none,
   by: Grouping? = none,
+  goal: Goal? = none,  // `from` can't be before its first date.
 }
 
 // The least detail of a closed day that answers the question.
@@ -36,10 +39,25 @@ data Label is Json {
   channel: Channel? = none,
 }
 
-pub data Row is Json { label: Flat<Label>, figures: Flat<Figures> }
+pub data AllFigures is Json { usual: Flat<Figures>, of_goal: Flat<GoalFigures> }
+pub data Row is Json { label: Flat<Label>, figures: Flat<AllFigures> }
 
 // `row_count` is how many rows there are in all, of which `rows` has those that were asked for.
-pub data Report is Json { total: Figures, row_count: Int, rows: List<Row> }
+pub data Report is Json { total: AllFigures, row_count: Int, rows: List<Row> }
+
+// What the total or a row has added up so far. It has a funnel if the question has a goal.
+data Sum { tally: Tally, funnel: Funnel? }
+
+fn Sum.new(question: Question) -> Sum {
+  Sum { tally: Tally(), funnel: question.goal.map(goal => Funnel(goal.steps)) }
+}
+
+fn Sum.figures(self) -> AllFigures {
+  AllFigures {
+    usual: Flat(@tally.figures()),
+    of_goal: Flat(@funnel?.figures(@tally.visits) else GoalFigures {}),
+  }
+}
 
 // This reads the traffic twice, first to choose the rows and then to fill them in, since a sketch
 // for every page of a large site wouldn't fit in memory.
@@ -50,9 +68,11 @@ pub fn answer(
   offset: Size,
   limit: Size,
 ) -> Report {
+  require if question.goal is some(goal) { goal.first_date <= question.from }
+
   ranked = ranked_labels(traffic, site_id, question)
   shown = ranked[min(offset, ranked.size)..].first_items(limit)
-  var total = Tally(), rows = Map.of(shown, ((label, _)) => (label, Tally()))
+  var total = Sum(question), rows = Map.of(shown, ((label, _)) => (label, Sum(question)))
   each_piece(traffic, site_id, question, piece => {
     piece.add_to(edit total)
     if question.by is some(by) and edit rows.get(piece.label(by)) is some(row) {
@@ -63,29 +83,37 @@ pub fn answer(
   Report {
     total: total.figures(),
     row_count: ranked.size,
-    rows: rows.map((label, tally) => Row { label: Flat(label), figures: Flat(tally.figures()) }),
+    rows: rows.map((label, sum) => Row { label: Flat(label), figures: Flat(sum.figures()) }),
   }
 }
 
-// Every row's label, with the number that it's ranked by. Dates are in order, and other rows are
-// busiest first.
-fn ranked_labels(traffic: Traffic, site_id: Str, question: Question) -> List<(Label, Int)> {
+data Weight { conversions: Int = 0, busyness: Int = 0 }
+
+// Every row's label, with the numbers that it's ranked by. Dates are in order. Other rows have the
+// most conversions first, and then the busiest.
+fn ranked_labels(traffic: Traffic, site_id: Str, question: Question) -> List<(Label, Weight)> {
   by = question.by else return []
-  var weights = Map<Label, Int>()
+  var weights = Map<Label, Weight>()
   each_piece(traffic, site_id, question, piece => {
-    weight = match by {
+    busyness = match by {
       :date => 0
       :page => piece.views()
       :entry_page | :source | :channel => piece.visits()
     }
 
-    if weight > 0 or by is not :entry_page { weights.get_or_insert(piece.label(by), 0) += weight }
+    conversions = if by is :date { 0 } else { piece.conversions() }
+    if busyness > 0 or conversions > 0 or by is not :entry_page {
+      edit weight = weights.get_or_insert(piece.label(by), Weight {})
+      weight.conversions += conversions
+      weight.busyness += busyness
+    }
   })
 
   var ranked = weights.map((label, weight) => (label, weight))
   ranked.sort_by(
     ((label, weight)) => (
-      -weight,
+      -weight.conversions,
+      -weight.busyness,
       label.date?.day_number() else 0,
       label.page else label.source else "",
       label.channel?.name else "",
@@ -95,10 +123,10 @@ fn ranked_labels(traffic: Traffic, site_id: Str, question: Question) -> List<(La
   ranked
 }
 
-// One view from a trail, or one of a day's totals. The page or the source is none only if the
-// question doesn't ask about it.
+// One view from a trail, or one of a day's totals, or how far some visits got in the goal. The page
+// or the source is none only if the question doesn't ask about it.
 data Piece { date: Date, page: Str?, source: read Source?, amount: Amount }
-type Amount = view(visitor: u64, part: Part) | total(read Tally)
+type Amount = view(visitor: u64, part: Part) | total(read Tally) | funnel(read Funnel)
 
 fn each_piece(traffic: Traffic, site_id: Str, question: Question, take_in: fn(Piece)) {
   for (_, date), _ in traffic.days_between(site_id, question.from, question.to) {
@@ -120,7 +148,39 @@ fn each_piece(traffic: Traffic, site_id: Str, question: Question, take_in: fn(Pi
         if question.keeps(piece) { take_in(piece) }
       }
     })
+
+    each_goal_piece(traffic, site_id, date, question, piece => if question.keeps(piece) {
+      take_in(piece)
+    })
   }
+}
+
+// These have the pages and sources of visits' entries, so they add no row to a report.
+fn each_goal_piece(
+  traffic: Traffic,
+  site_id: Str,
+  date: Date,
+  question: Question,
+  take_in: fn(Piece),
+) {
+  goal = question.goal else return
+  traffic.each_funnel(goal, date, question.detail(), question.page, (key, funnel) => {
+    source = totals.source_in(key)
+    take_in(Piece { date, page: totals.page_in(key), source, amount: :funnel(funnel) })
+  })
+
+  traffic.each_trail(site_id, date, (visitor, trail) => {
+    for visit in trail.visits {
+      var funnel = Funnel(goal.steps)
+      funnel.count(visitor, steps_reached(goal.steps, visit.timed_views()))
+      take_in(Piece {
+        date,
+        page: visit.entry.page,
+        source: visit.entry.source,
+        amount: :funnel(funnel),
+      })
+    }
+  })
 }
 
 fn Question.keeps(self, piece: Piece) -> Bool {
@@ -142,6 +202,7 @@ fn Piece.views(self) -> Int {
   match @amount {
     :view(_, _) => 1
     :total(tally) => tally.views
+    :funnel(_) => 0
   }
 }
 
@@ -150,12 +211,21 @@ fn Piece.visits(self) -> Int {
     :view(_, :later) => 0
     :view(_, :bounce | :entry) => 1
     :total(tally) => tally.visits
+    :funnel(_) => 0
   }
 }
 
-fn Piece.add_to(self, edit sum: Tally) {
+fn Piece.conversions(self) -> Int {
+  if @amount is :funnel(funnel) { funnel.conversions() } else { 0 }
+}
+
+fn Piece.add_to(self, edit sum: Sum) {
   match @amount {
-    :view(visitor, part) => sum.count(visitor, part)
-    :total(tally) => sum.merge(tally)
+    :view(visitor, part) => sum.tally.count(visitor, part)
+    :total(tally) => sum.tally.merge(tally)
+    :funnel(more) => {
+      edit funnel = sum.funnel else panic("the question has a goal")
+      funnel.merge(more)
+    }
   }
 }

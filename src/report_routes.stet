@@ -7,6 +7,7 @@ import server/http { Request, SignedIn }
 import server/verbs { Verbs }
 import ./access { Viewer }
 import ./address
+import ./goal { Goal }
 import ./report { Grouping, Question, Report }
 import ./site { Site }
 import ./source { Channel, source_name }
@@ -30,6 +31,7 @@ pub data Wanted is http.Query {
   source: Text?,
   channel: Channel?,
   by: Grouping?,
+  goal: Text? = none,
   offset: Size = 0,
   limit: RowLimit = 100,
 }
@@ -58,7 +60,15 @@ pub fn response_for(
   claim before report.answer(_, asked, _, _, _) { asked == site_id }
 
   viewer = access.viewer(state, caller, site_id)
-  question = question_of(wanted, viewer.site, now)
+  goal = wanted.goal.map(name => {
+    error.check_field(
+      "goal",
+      state.traffic.goals.get((viewer.site_id, name)),
+      "must be one of this site's",
+    )
+  })
+
+  question = question_of(wanted, viewer.site, now, goal)
   Question { from, to, .. } = question
   ReportResponse {
     from,
@@ -80,27 +90,41 @@ fn is_final(state: State, viewer: Viewer, from: Date, to: Date, now: Moment) -> 
 }
 
 // Filters are cleaned as views are, so any spelling of a page finds it.
-fn question_of(wanted: Wanted, site: Site, now: Moment) -> Question {
+fn question_of(wanted: Wanted, site: Site, now: Moment, goal: Goal? = none) -> Question {
   claim if succeeds {
     result.from <= result.to and result.by == wanted.by and result.channel == wanted.channel
   }
 
   // The default range is 30 days, which end today in the site's own time zone.
   claim if succeeds { result.to == (wanted.to else site.calendar().date_of(now)) }
-  claim if succeeds {
+  claim if succeeds and goal is none {
     match wanted.from {
       some(first) => result.from == first
       none => result.to.day_number() - result.from.day_number() + 1 == 30
     }
   }
 
+  // A goal takes just the days before its first out of that range.
+  claim if succeeds and goal?.first_date is some(first) {
+    result.from.day_number()
+      == max(first.day_number(), wanted.from?.day_number() else (result.to.day_number() - 29))
+  }
+
   to = wanted.to else site.calendar().date_of(now)
-  from = error.check_field("from", wanted.from else to.plus_days(1 - usual_days), "is needed")
+  if goal?.first_date is some(first) and to < first {
+    fail error.bad_request(
+      "The range ends before the goal's first date, {in_sentence(first)}.",
+      code: "bad_range",
+    )
+  }
+
+  var from = error.check_field("from", wanted.from else to.plus_days(1 - usual_days), "is needed")
   if from > to {
     fail error.bad_request("The range ends before it begins.", code: "bad_range")
   }
 
-  var question = Question { from, to, channel: wanted.channel, by: wanted.by }
+  if goal?.first_date is some(first) and from < first { from = first }
+  var question = Question { from, to, channel: wanted.channel, by: wanted.by, goal }
   question.source = wanted.source.map(name => source_name(name))
   if wanted.page is some(written) {
     page: Text? = address.page_of(written, site.domain) catch _ { none }
@@ -108,4 +132,9 @@ fn question_of(wanted: Wanted, site: Site, now: Moment) -> Question {
   }
 
   question
+}
+
+// An error's message may hold numbers, but not a date's text.
+fn in_sentence(date: Date) -> error.Sentence {
+  "{date.year}-{date.month / 10}{date.month % 10}-{date.day / 10}{date.day % 10}"
 }

@@ -270,3 +270,10 @@ test "visitors across closed and open days are a merged estimate, and not a sum"
     expect 2_246 <= report.int_at("total.unique_visitors.estimate") <= 2_554
   })
 }
+
+test "a message spells a date as a report does" {
+  for number in 20_820..21_185 {
+    date = Date.from_day_number(number)
+    expect "{in_sentence(date)}" == "{date}"
+  }
+}

@@ -61,6 +61,7 @@ pub fn post_views(server: TestClient, views: [Text]) -> Reply {
 }
 
 // Each row of a report as a line: its labels, and then its views, visits, bounces and visitors.
+// With a goal, it goes on to `reached` and the converters.
 pub fn rows_of(report: Reply) -> List<Text> {
   json.parse(report.body).at("rows").items().map(row => {
     labels = ["date", "page", "channel", "source"].filter_map(name => row.at(name).as_text())
@@ -68,10 +69,12 @@ pub fn rows_of(report: Reply) -> List<Text> {
   })
 }
 
-// A report's views, visits, bounces and visitors in all.
+// The same numbers for a report's total.
 pub fn total_of(report: Reply) -> Text { numbers_of(json.parse(report.body).at("total")) }
 
 fn numbers_of(figures: json.Node) -> Text {
   counts = ["views", "visits", "bounces"].map(name => "{figures.at(name).int()}")
-  "{counts.join(" ")} ~{figures.at("unique_visitors").at("estimate").int()}"
+  usual = "{counts.join(" ")} ~{figures.at("unique_visitors").at("estimate").int()}"
+  converters = figures.at("unique_converters").at("estimate").opt_int() else return usual
+  "{usual} {figures.at("reached").items().map(visits => visits.int())} ~{converters}"
 }

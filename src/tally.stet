@@ -72,7 +72,13 @@ pub fn coming_back_adds_no_visitor(
   proof_only(every register: Register { came_twice.rank(register) == came_once.rank(register) })
 }
 
-type Rate = Decimal(4)
+pub type Rate = Decimal(4)
+
+// Returns none if there were no visits.
+pub fn rate_of(count: Size, visits: Size) -> Rate? {
+  whole: Rate = 1
+  if visits == 0 { none } else { whole.mul_div(count, visits, :half_up) }
+}
 
 pub data Figures {
   views: Int,
@@ -90,12 +96,11 @@ pub fn Tally.figures(self) -> Figures {
   claim identical(result.unique_visitors, @visitors.estimate(at_most: @views))
   claim (result.bounce_rate is none) == (@visits == 0)
 
-  whole: Rate = 1
   Figures {
     views: @views,
     visits: @visits,
     bounces: @bounces,
-    bounce_rate: if @visits == 0 { none } else { whole.mul_div(@bounces, @visits, :half_up) },
+    bounce_rate: rate_of(@bounces, @visits),
     unique_visitors: @visitors.estimate(at_most: @views),
   }
 }

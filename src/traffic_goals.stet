@@ -67,6 +67,23 @@ fn merged(take stored: Funnel?, gain: Funnel) -> Funnel {
   funnel
 }
 
+// Like `each_total`. There's no funnel where no visit reached the first step.
+pub fn Traffic.each_funnel(
+  self,
+  goal: Goal,
+  date: Date,
+  detail: Detail,
+  page: Str?,
+  take_in: fn(TotalKey, Funnel),
+) {
+  rows = match page {
+    some(name) => @funnels.all().under((goal.id, date, detail.name, name))
+    none => @funnels.all().under((goal.id, date, detail.name))
+  }
+
+  for row in rows { take_in(row.key(), row.value()) }
+}
+
 fn Traffic.guard_goals(self, before: Traffic, edit tx: Tx) {
   starts_in_time = @goals.all_changes(before.goals, ((site_id, _), _, new_goal) => {
     goal = new_goal else return true

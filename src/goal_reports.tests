@@ -1,0 +1,161 @@
+// Tests of reports on a goal, through the running server.
+import server/scenarios { Reply, TestClient, kill, start }
+import ./scenes {
+  add_goal, add_server, add_site, buy_goal, post_views, rows_of, set_clock, sign_up, total_of,
+  view_of, with_server,
+}
+
+with scenarios
+
+const google = "https://google.com/"
+
+data Shop { owner: TestClient, site: Text, server: TestClient }
+
+// Begins at noon on 2 March, with no goal yet.
+fn with_shop(scene: fn(Shop)) {
+  with_server(() => {
+    set_clock("02T12:00")
+    scene(open_shop())
+  })
+}
+
+fn open_shop() -> Shop {
+  owner = sign_up("ann")
+  site = add_site(owner)
+  Shop { owner, site, server: add_server(owner, site) }
+}
+
+fn Shop.make_goal(self) -> Reply { @owner.post("{@site}/goals", buy_goal) }
+fn Shop.report(self, query: Str = "") -> Reply { @owner.get("{@site}/report?goal=buy&{query}") }
+
+fn Shop.post(self, views: [Text]) {
+  expect post_views(@server, views).int_at("accepted") == views.size
+}
+
+fn purchase(visitor: Str, day: Str) -> List<Text> {
+  [
+    view_of(visitor, "{day}T09:00", "/shop"),
+    view_of(visitor, "{day}T09:01", "/cart"),
+    view_of(visitor, "{day}T09:02", "/thanks"),
+  ]
+}
+
+test "a goal counts visits that were posted before it, under their sources and entry pages" {
+  with_shop(shop => {
+    shop.post([
+      view_of("a", "02T09:00", "/shop/hats", google),
+      view_of("a", "02T09:05", "/cart"),
+      view_of("a", "02T09:10", "/thanks"),
+      view_of("a", "02T09:11", "/thanks"),
+      view_of("b", "02T09:00", "/cart"),
+      view_of("b", "02T09:05", "/shop"),
+      view_of("b", "02T09:10", "/thanks"),
+      view_of("c", "02T09:00", "/shopping"),
+      view_of("c", "02T09:01", "https://blog.example.com/shop"),
+      view_of("c", "02T09:02", "/cart"),
+      view_of("c", "02T09:03", "/thanks"),
+    ])
+
+    shop.post(["/thanks", "/cart", "/shop"].map(page => view_of("d", "02T09:00", page, google)))
+    _ = shop.make_goal()
+    expect shop.report().contains(
+      `"reached":[3,2,2],"conversions":2,"conversion_rate":0.5000,`
+        + `"unique_converters":{"estimate":2,"standard_error":0.016}}`
+    )
+    expect total_of(shop.report()) == "14 4 0 ~4 [3, 2, 2] ~2"
+    expect rows_of(shop.report("by=source"))
+      == ["search google 7 2 0 ~2 [2, 2, 2] ~2", "direct (direct) 7 2 0 ~2 [1, 0, 0] ~0"]
+    expect rows_of(shop.report("by=entry_page")) == [
+      "/cart 4 2 0 ~4 [2, 1, 1] ~1",
+      "/shop/hats 1 1 0 ~1 [1, 1, 1] ~1",
+      "/shopping 1 1 0 ~1 [0, 0, 0] ~0",
+    ]
+
+    thanks = shop.report("page=/thanks")
+    expect total_of(thanks) == "5 0 0 ~4 [0, 0, 0] ~0"
+    expect thanks.contains(`"conversions":0,"conversion_rate":null`)
+  })
+}
+
+test "progress doesn't carry between visits, until a late view joins them" {
+  with_shop(shop => {
+    _ = shop.make_goal()
+    shop.post([
+      view_of("a", "02T09:00", "/shop", google),
+      view_of("a", "02T09:50", "/cart"),
+      view_of("a", "02T09:55", "/thanks"),
+    ])
+
+    expect total_of(shop.report()) == "3 2 1 ~1 [1, 0, 0] ~0"
+    shop.post([view_of("a", "02T09:25", "/faq")])
+    expect rows_of(shop.report("by=source")) == ["search google 4 1 0 ~1 [1, 1, 1] ~1"]
+  })
+}
+
+test "a late view that joins two conversions leaves one" {
+  with_shop(shop => {
+    _ = add_goal(shop.owner, shop.site, "buy", ["/thanks"])
+    shop.post([view_of("a", "02T09:00", "/thanks"), view_of("a", "02T09:50", "/thanks")])
+    expect total_of(shop.report()) == "2 2 2 ~1 [2] ~1"
+    shop.post([view_of("a", "02T09:25", "/faq")])
+    expect total_of(shop.report()) == "3 1 0 ~1 [1] ~1"
+  })
+}
+
+test "a late view takes its place among the others, even after a restart" {
+  with_shop(shop => {
+    _ = shop.make_goal()
+    shop.post([
+      view_of("a", "02T09:00", "/shop"),
+      view_of("a", "02T09:10", "/thanks"),
+      view_of("a", "02T09:20", "/faq"),
+    ])
+
+    expect shop.report().json_at("total.reached") == "[1,0,0]"
+    shop.post([view_of("a", "02T09:15", "/cart")])
+    expect shop.report().json_at("total.reached") == "[1,1,0]"
+    kill()
+    start([])
+    shop.post([view_of("a", "02T09:05", "/cart")])
+    expect shop.report().json_at("total.reached") == "[1,1,1]"
+  })
+}
+
+test "a report on a goal leaves out the days before its first" {
+  with_server(() => {
+    shop = open_shop()
+    shop.post(List.filled_by(10, n => view_of("v{n}", "28T09:00").replace("2027-03", "2027-02")))
+    set_clock("02T12:00")
+    shop.post(purchase("a", "01") + [view_of("b", "01T09:00")])
+    _ = shop.make_goal()
+    for query in ["", "from=2027-02-01", "to=2027-03-01"] {
+      report = shop.report(query)
+      expect report.text_at("from") == "2027-03-01" and report.int_at("total.visits") == 2
+      expect report.contains(`"conversion_rate":0.5000`)
+    }
+
+    expect shop.report("from=2027-03-02").text_at("from") == "2027-03-02"
+    expect shop.owner.get("{shop.site}/report?from=2027-02-01").body
+      == `{"from":"2027-02-01","to":"2027-03-02","is_final":false,"total":{"views":14,"visits":12,`
+        + `"bounces":11,"bounce_rate":0.9167,"unique_visitors":{"estimate":12,`
+        + `"standard_error":0.016}},"row_count":0,"rows":[]}`
+    for query in ["to=2027-02-28", "from=2027-03-01&to=2027-02-28"] {
+      refusal = shop.report(query)
+      expect refusal.status() == 400 and refusal.text_at("message").contains("2027-03-01")
+    }
+  })
+}
+
+test "a guest may report on a goal, and a stranger can't tell whether there's one" {
+  with_shop(shop => {
+    (guest, stranger, path) = (sign_up("bo"), sign_up("cy"), "{shop.site}/report?goal=buy")
+    _ = shop.owner.post("{shop.site}/guests", `{"name":"bo"}`)
+    _ = shop.owner.post("{add_site(shop.owner)}/goals", buy_goal)
+    expect guest.get(path).status() == 400 and stranger.get(path).status() == 404
+    _ = shop.make_goal()
+    expect guest.get(path).status() == 200 and stranger.get(path).status() == 404
+    for unknown in ["{path}+now", "{path}{"y".repeat(9_000)}"] {
+      expect guest.get(unknown).status() == 400 and stranger.get(unknown).status() == 404
+    }
+  })
+}
