@@ -1,5 +1,9 @@
 // Tests of reports on a goal, through the running server.
-import server/scenarios { Reply, TestClient, kill, start }
+import codec
+import tasks
+import server/scenarios {
+  Reply, TestClient, becomes_true, count_files_containing, kill, move_clock, start, wait,
+}
 import ./scenes {
   add_goal, add_server, add_site, buy_goal, post_views, rows_of, set_clock, sign_up, total_of,
   view_of, with_server,
@@ -157,5 +161,79 @@ test "a guest may report on a goal, and a stranger can't tell whether there's on
     for unknown in ["{path}+now", "{path}{"y".repeat(9_000)}"] {
       expect guest.get(unknown).status() == 400 and stranger.get(unknown).status() == 404
     }
+  })
+}
+
+fn Shop.post_two_days(self) {
+  @post(purchase("a", "01") + purchase("a", "02"))
+  @post([
+    view_of("b", "01T23:58", "/shop"),
+    view_of("b", "01T23:59", "/cart"),
+    view_of("b", "02T00:01", "/thanks"),
+  ])
+}
+
+fn Shop.expect_two_days(self) {
+  report = @report("by=date")
+  expect total_of(report) == "9 4 1 ~2 [3, 3, 2] ~1" and report.int_at("total.conversions") == 2
+  expect rows_of(report) == ["2027-03-01 5 2 0 ~2 [2, 2, 1] ~1", "2027-03-02 4 2 1 ~2 [1, 1, 1] ~1"]
+}
+
+test "a goal's figures are the same while its days close, and after, whatever fails" {
+  set_time_limit(120s)
+  with_shop(shop => {
+    _ = tasks.all(() => shop.make_goal(), () => shop.post_two_days())
+    shop.expect_two_days()
+    set_clock("03T00:00")
+    shop.expect_two_days()
+    simulate(() => {
+      move_clock(24h)
+      wait(3s)
+    })
+
+    expect becomes_true(2m, () => shop.report("to=2027-03-02").json_at("is_final") == "true")
+    shop.expect_two_days()
+    kill()
+    start([])
+    shop.expect_two_days()
+  })
+}
+
+test "deleting a goal changes no other figure, and a new one of its name starts afresh" {
+  with_shop(shop => {
+    _ = shop.make_goal()
+    _ = add_goal(shop.owner, shop.site, "buy-2", ["/thanks"])
+    shop.post_two_days()
+    set_clock("05T12:00")
+    others = ["by=page", "by=page&goal=buy-2"].map(query => "{shop.site}/report?{query}")
+    before = others.map(path => shop.owner.get(path).json_at("rows"))
+    for status in [204, 404] {
+      expect shop.owner.delete("{shop.site}/goals/buy").status() == status
+    }
+
+    expect shop.report().status() == 400
+
+    expect shop.make_goal().text_at("first_date") == "2027-03-04"
+    expect total_of(shop.report()) == "0 0 0 ~0 [0, 0, 0] ~0"
+    wait(1m)
+    expect others.map(path => shop.owner.get(path).json_at("rows")) == before
+  })
+}
+
+test "a goal and its figures leave the files within a day of deleting it, its site or its owner" {
+  deleted = each("SITE/goals/buy", "SITE", "/me")
+  with_shop(shop => {
+    drawn = Random.bytes.calls.size
+    _ = add_goal(shop.owner, shop.site, "buy", ["/shop", "/erase-me"])
+    id = codec.hex(Random.bytes.calls[drawn].result else panic("its id was drawn"))
+    shop.post_two_days()
+    set_clock("05T12:00")
+
+    // Each of its funnels has its id in the key.
+    expect count_files_containing(id) > 0 and count_files_containing("erase-me") > 0
+    path = deleted.replace("SITE", shop.site)
+    expect shop.owner.call("DELETE", path, `{"password":"ann password"}`).status() == 204
+    wait(24h)
+    expect count_files_containing(id) == 0 and count_files_containing("erase-me") == 0
   })
 }

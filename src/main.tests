@@ -107,6 +107,20 @@ test "nobody else can tell what traffic Ann's site has had, while its day is ope
   })
 }
 
+test "nobody else can tell that Ann's site has a goal" with scenarios {
+  two_worlds.run(with_server, worlds => {
+    (ann, bo) = (sign_up("ann"), sign_up("bo"))
+    (her_site, his_site) = (add_site(ann), add_site(bo))
+    _ = worlds.secretly(
+      owner: ann,
+      outsiders: [bo, anonymous()],
+      () => add_goal(ann, her_site, "buy", ["/secret"]),
+    )
+    expect add_goal(bo, his_site, "buy", ["/"]).status() == 201
+    worlds.also_get(["{her_site}/report?goal=buy", "{his_site}/report?goal=buy"])
+  })
+}
+
 // A route that someone might add, which trusts its path to say whose views these are.
 fn post_carelessly(caller: SignedIn<Text>, request: Request, site_id: Str) -> Response {
   database.write(request, caller, (state, tx) => {

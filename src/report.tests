@@ -44,11 +44,29 @@ fn expected_refusal(view: Seen, now: Int) -> Refusal? {
   if now >= (view.day() + 2) * minutes_per_day { :day_closed } else { none }
 }
 
-// A view, with the origin and the size of its visit.
-data Placed { view: Seen, origin: Origin, is_entry: Bool, visit_size: Int }
+// A step of a goal is one of the pages, or none for any page.
+type Plan = List<Few?> where 1 <= it.size <= 5
+
+// For each step, finds all the views that could serve it after some view served the one before.
+fn progress_of(visit: [Seen], plan: [Few?]) -> Int {
+  var serving = copy visit
+  for reached, page in plan {
+    serving = visit.filter(view => {
+      (page.map(n => view.page == "/{n}") else true)
+        and serving.any(earlier => earlier.minute <= view.minute)
+    })
+
+    if serving.is_empty() { return reached }
+  }
+
+  plan.size
+}
+
+// A view, with the origin and the size of its visit, and how many steps that reached.
+data Placed { view: Seen, origin: Origin, is_entry: Bool, visit_size: Int, progress: Int }
 
 // Sorts the views, and cuts them at each new visitor, midnight and long pause.
-fn place(views: [Seen]) -> List<Placed> {
+fn place(views: [Seen], plan: [Few?]) -> List<Placed> {
   var visits = List<List<Seen>>()
   for view in views.sorted_by(
     view => (view.visitor, view.minute, Int(view.origin), view.page[..])
@@ -71,6 +89,7 @@ fn place(views: [Seen]) -> List<Placed> {
         origin: visit[0].origin,
         is_entry: i == 0,
         visit_size: visit.size,
+        progress: progress_of(visit, plan),
       })
     }
   }
@@ -78,10 +97,19 @@ fn place(views: [Seen]) -> List<Placed> {
   placed
 }
 
-// Views, visits, bounces and visitors. So few visitors are estimated exactly.
-fn numbers_of(placed: [Placed]) -> Text {
+fn visits_reaching(placed: [Placed], steps: Int) -> List<Placed> {
+  placed.filter(one => one.is_entry and one.progress >= steps)
+}
+
+// Views, visits, bounces and visitors, and then any goal's steps, conversions and converters. So
+// few visitors are estimated exactly.
+fn numbers_of(placed: [Placed], plan: [Few?]) -> Text {
   (visits, bounces) = (placed.count(one => one.is_entry), placed.count(one => one.visit_size == 1))
-  "{placed.size} {visits} {bounces} ~{Set.of(placed.map(one => one.view.visitor)).size}"
+  usual = "{placed.size} {visits} {bounces} ~{Set.of(placed.map(one => one.view.visitor)).size}"
+  if plan.is_empty() { return usual }
+  reached = List.filled_by(plan.size, step => visits_reaching(placed, step + 1).size)
+  converters = visits_reaching(placed, plan.size).map(one => one.view.visitor)
+  "{usual} {reached} {converters.size} ~{Set.of(converters).size}"
 }
 
 fn label_of(one: Placed, by: Grouping) -> Text {
@@ -94,25 +122,36 @@ fn label_of(one: Placed, by: Grouping) -> Text {
 }
 
 // A report as lines: its total, and then its rows.
-fn expected_lines(views: [Seen], question: Question, by: Grouping) -> List<Text> {
-  kept = place(views).filter(one => {
+fn expected_lines(
+  views: [Seen],
+  question: Question,
+  by: Grouping,
+  plan: [Few?] = [],
+) -> List<Text> {
+  kept = place(views, plan).filter(one => {
     question.from <= date_at(one.view.day()) <= question.to
       and (question.page else one.view.page) == one.view.page
       and (question.source else one.origin.source) == one.origin.source
       and (question.channel?.name else one.origin.channel) == one.origin.channel
   })
 
-  var rows = List<(Int, Text)>()
+  var rows = List<(Int, Int, Text)>()
   for label in Set.of(kept.map(one => label_of(one, by))) {
     group = kept.filter(one => label_of(one, by) == label)
     visits = group.count(one => one.is_entry)
     if by is :entry_page and visits == 0 { continue }
     weight = if by is :date { 0 } else if by is :page { group.size } else { visits }
-    rows.push((-weight, "{label} {numbers_of(group)}"))
+    conversions = if by is :date or plan.is_empty() {
+      0
+    } else {
+      visits_reaching(group, plan.size).size
+    }
+
+    rows.push((-conversions, -weight, "{label} {numbers_of(group, plan)}"))
   }
 
-  var lines: List<Text> = [numbers_of(kept)]
-  for (_, line) in rows.sorted() { lines.push(line) }
+  var lines: List<Text> = [numbers_of(kept, plan)]
+  for (_, _, line) in rows.sorted() { lines.push(line) }
   lines
 }
 
@@ -126,11 +165,19 @@ fn actual_lines(traffic: Traffic, site_id: Str, question: Question) -> List<Text
 fn line_of(row: json.Node) -> Text {
   labels = ["date", "page", "source", "channel"].filter_map(name => row.at(name).as_text())
   counts = ["views", "visits", "bounces"].map(name => "{row.at(name).int()}")
-  "{labels.join(" ")} {counts.join(" ")} ~{row.at("unique_visitors").at("estimate").int()}".trim()
+  usual: Text =
+    "{labels.join(" ")} {counts.join(" ")} ~{row.at("unique_visitors").at("estimate").int()}".trim()
+  conversions = row.at("conversions").opt_int() else return usual
+  reached = row.at("reached").items().map(visits => visits.int())
+  "{usual} {reached} {conversions} ~{row.at("unique_converters").at("estimate").int()}"
+}
+
+fn any_site() -> Site {
+  Site { owner: "ann", domain: "a.example", time_zone: "Asia/Kolkata", visitor_key: [7; 16] }
 }
 
 fn send(edit traffic: Traffic, view: Seen, now: Moment) -> Refusal? {
-  site = Site { owner: "ann", domain: "a.example", time_zone: "Asia/Kolkata", visitor_key: [7; 16] }
+  site = any_site()
   sent = SentView {
     visitor: "visitor-{view.visitor}",
     url: "{view.page}{view.origin.query}",
@@ -164,15 +211,8 @@ test "what's accepted and reported agrees with a plain list of views" (
   var traffic = Traffic(), views = List<Seen>(), now = 2 * minutes_per_day
   for step in steps {
     before = copy traffic
-    match step {
-      :post(site, batch) => post(edit traffic, edit views, site, batch, now)
-      :wait_12_hours => now += 720
-      :close_one_visitor => close_one_visitor(edit traffic, now)
-    }
-
-    var tx = saved_state.fake_tx("", moment_at(now))
-    traffic.guard_rules(before, edit tx)
-    expect tx.broken_rule is none
+    take_step(edit traffic, edit views, edit now, step)
+    expect_rules_kept(before, traffic, now)
 
     for asked in [filters.question(), Question { from: date_at(0), to: date_at(99) }] {
       for site in SiteId.all {
@@ -183,6 +223,20 @@ test "what's accepted and reported agrees with a plain list of views" (
       }
     }
   }
+}
+
+fn take_step(edit traffic: Traffic, edit views: List<Seen>, edit now: Int, step: Step) {
+  match step {
+    :post(site, batch) => post(edit traffic, edit views, site, batch, now)
+    :wait_12_hours => now += 720
+    :close_one_visitor => close_one_visitor(edit traffic, now)
+  }
+}
+
+fn expect_rules_kept(before: Traffic, after: Traffic, now: Int) {
+  var tx = saved_state.fake_tx("", moment_at(now))
+  after.guard_rules(before, edit tx)
+  expect tx.broken_rule is none
 }
 
 fn post(edit traffic: Traffic, edit views: List<Seen>, site: SiteId, batch: [Drawn], now: Int) {
@@ -201,6 +255,78 @@ fn close_one_visitor(edit traffic: Traffic, now: Int) {
       if day.closes_at <= moment_at(now) and day.in_totals < day.views {
         traffic.close_some(key, step_size: 1)
       }
+    }
+  }
+}
+
+// Each of the site's goals is named by a number. `replace` deletes any that has it, and makes one.
+type GoalChange = keep | replace(Few, Plan) | delete(Few)
+data Round { batch: Batch, change: GoalChange, then: Step, waits: Bool }
+type Rounds = List<Round> where it.size <= 10
+
+data ModelGoal { plan: Plan, first_day: Int }
+
+test "a goal's figures agree with a plain list of views, whenever it's made or a day closes" (
+  first_plan: Plan,
+  rounds: Rounds,
+  filters: Filters,
+) {
+  set_time_limit(120s)
+  var traffic = Traffic(), views = List<Seen>(), now = 2 * minutes_per_day
+  var goals = Map<Few, ModelGoal>()
+  change_goal(edit traffic, edit goals, :replace(0, first_plan), "first", now)
+  for i, round in rounds {
+    var before = copy traffic
+    post(edit traffic, edit views, :a, round.batch, now)
+    change_goal(edit traffic, edit goals, round.change, "goal-{i}", now)
+    expect_rules_kept(before, traffic, now)
+
+    before = copy traffic
+    if round.waits { now += 720 }
+    take_step(edit traffic, edit views, edit now, round.then)
+    for id in traffic.discarded.all().keys() { traffic.purge_some(id, step_size: 2) }
+    expect_rules_kept(before, traffic, now)
+    for asked in [filters.question(), Question { from: date_at(0), to: date_at(99) }] {
+      expect_same_reports(traffic, views.filter(view => view.site == :a), goals, asked)
+    }
+  }
+}
+
+fn change_goal(
+  edit traffic: Traffic,
+  edit goals: Map<Few, ModelGoal>,
+  change: GoalChange,
+  id: Str,
+  now: Int,
+) {
+  if change is :replace(name, _) | :delete(name) {
+    expect traffic.delete_goal(("a", "{name}"), moment_at(now))
+      == (goals.swap_remove(name) is not none)
+  }
+
+  :replace(name, plan) = change else return
+  yesterday = now / minutes_per_day - 1
+  goals[name] = ModelGoal { plan, first_day: yesterday }
+
+  steps = plan.map(page => page.map(n => goal.Step { page: "/{n}" })
+    else goal.Step { page: "/", below: true })
+  first_date = traffic.first_goal_date("a", any_site().calendar(), moment_at(now))
+  expect first_date == date_at(yesterday)
+  traffic.add_goal(("a", "{name}"), Goal { id, steps, first_date })
+}
+
+fn expect_same_reports(
+  traffic: Traffic,
+  views: [Seen],
+  goals: Map<Few, ModelGoal>,
+  asked: Question,
+) {
+  for by in Grouping.all {
+    expect actual_lines(traffic, "a", Question { ..asked, by }) == expected_lines(views, asked, by)
+    for name, model in goals {
+      from = max(asked.from, date_at(model.first_day))
+      question = Question { ..asked, from, by, goal: traffic.goals.get(("a", "{name}")) }
+      expect actual_lines(traffic, "a", question) == expected_lines(views, question, by, model.plan)
     }
   }
 }
