@@ -9,7 +9,7 @@ limits src/main.stet
   // Traffic goes in by one route and out by one, and each checks its caller.
   only src/view_routes may use src/traffic.Traffic.record
   only src/report may use src/traffic.Traffic.each_trail, src/traffic.Traffic.each_total
-  only src/report may use src/traffic.Traffic.each_funnel
+  only src/report may use src/traffic.Traffic.funnel_of
   only src/report, src/report_routes may use src/traffic.Traffic.days_between
   only src/report_routes may use src/report.answer
   // Accounts are made by one route, which checks the join code.

@@ -133,7 +133,13 @@ fn each_piece(traffic: Traffic, site_id: Str, question: Question, take_in: fn(Pi
     traffic.each_total(site_id, date, question.detail(), question.page, (key, tally) => {
       source = totals.source_in(key)
       piece = Piece { date, page: totals.page_in(key), source, amount: :total(tally) }
-      if question.keeps(piece) { take_in(piece) }
+      if not question.keeps(piece) { return }
+      take_in(piece)
+      if question.goal is some(goal)
+          and tally.visits > 0
+          and traffic.funnel_of(goal, key) is some(funnel) {
+        take_in(Piece { ..piece, amount: :funnel(funnel) })
+      }
     })
 
     traffic.each_trail(site_id, date, (visitor, trail) => {
@@ -147,40 +153,17 @@ fn each_piece(traffic: Traffic, site_id: Str, question: Question, take_in: fn(Pi
 
         if question.keeps(piece) { take_in(piece) }
       }
-    })
 
-    each_goal_piece(traffic, site_id, date, question, piece => if question.keeps(piece) {
-      take_in(piece)
+      goal = question.goal else return
+      for visit in trail.visits {
+        var funnel = Funnel(goal.steps)
+        funnel.count(visitor, steps_reached(goal.steps, visit.timed_views()))
+        entry = visit.entry
+        piece = Piece { date, page: entry.page, source: entry.source, amount: :funnel(funnel) }
+        if question.keeps(piece) { take_in(piece) }
+      }
     })
   }
-}
-
-// These have the pages and sources of visits' entries, so they add no row to a report.
-fn each_goal_piece(
-  traffic: Traffic,
-  site_id: Str,
-  date: Date,
-  question: Question,
-  take_in: fn(Piece),
-) {
-  goal = question.goal else return
-  traffic.each_funnel(goal, date, question.detail(), question.page, (key, funnel) => {
-    source = totals.source_in(key)
-    take_in(Piece { date, page: totals.page_in(key), source, amount: :funnel(funnel) })
-  })
-
-  traffic.each_trail(site_id, date, (visitor, trail) => {
-    for visit in trail.visits {
-      var funnel = Funnel(goal.steps)
-      funnel.count(visitor, steps_reached(goal.steps, visit.timed_views()))
-      take_in(Piece {
-        date,
-        page: visit.entry.page,
-        source: visit.entry.source,
-        amount: :funnel(funnel),
-      })
-    }
-  })
 }
 
 fn Question.keeps(self, piece: Piece) -> Bool {

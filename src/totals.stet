@@ -21,14 +21,14 @@ pub table detail_for(needs_page: Bool, needs_source: Bool) -> Detail {
   true  | true  => :page_and_source
 }
 
-// The site's or the goal's id, the date, the detail's name, the page, the source's name and the
-// channel's name. The parts that the detail doesn't have are "".
+// The site's id, the date, the detail's name, the page, the source's name and the channel's name.
+// The parts that the detail doesn't have are "".
 pub type TotalKey = (Text, Date, Text, Text, Text, Text)
 
-pub fn Detail.key(self, id: Str, date: Date, page: Str, source: Source) -> TotalKey {
+pub fn Detail.key(self, site_id: Str, date: Date, page: Str, source: Source) -> TotalKey {
   name = if @has_source { source.name[..] } else { "" }
   channel = if @has_source { source.channel.name } else { "" }
-  (id, date, @name, if @has_page { page } else { "" }, name, channel)
+  (site_id, date, @name, if @has_page { page } else { "" }, name, channel)
 }
 
 pub fn add_trail(

@@ -5,6 +5,7 @@
 // at a time. A report adds up both, so it's the same before, during and after.
 part traffic_goals
 
+import sha256
 import time { Date }
 import server/saved_state { Tx }
 import server/store
@@ -84,7 +85,7 @@ pub type Traffic {
   pub readonly discarded: store.Table<Text, Discarded, store.InMemory, DiscardedIndexes> =
     store.Table(),
   pub readonly goals: store.Table<GoalKey, Goal, store.InMemory, GoalIndexes> = store.Table(),
-  funnels: store.Table<TotalKey, Funnel, store.OnDisk> = store.Table(),
+  funnels: store.Table<FunnelKey, Funnel, store.OnDisk> = store.Table(),
 }
 
 pub Traffic is store.Tables { may edit }
@@ -190,7 +191,7 @@ pub fn Traffic.closing_times(self) -> store.Times<DayKey> { @days.times(it => it
 pub fn Traffic.close_some(edit self, key: DayKey, step_size: Int = usual_step_size) {
   (site_id, date) = key
   var added = Map<TotalKey, Tally>(), moved = List<TrailKey>(), views = 0
-  var funnels = Map<TotalKey, Funnel>()
+  var funnels = Map<FunnelKey, Funnel>()
   for row in @trails.all().under((site_id, date)) {
     (trail_key, trail) = (row.key(), row.value())
     totals.add_trail(edit added, site_id, date, trail_key.2, trail)
@@ -209,8 +210,8 @@ pub fn Traffic.close_some(edit self, key: DayKey, step_size: Int = usual_step_si
     @totals.put(total_key, total)
   }
 
-  for total_key, funnel in funnels {
-    @funnels.put(total_key, merged(@funnels.get(total_key), funnel))
+  for funnel_key, funnel in funnels {
+    @funnels.put(funnel_key, merged(@funnels.get(funnel_key), funnel))
   }
 
   day = @days.get(key) else panic("a day that's due is there")
@@ -349,9 +350,9 @@ fn Traffic.guard_totals(self, before: Traffic, removed: Map<TotalKey, Tally>, ed
 
 // What a change did to the trails. The rules share this, since each pass over them takes time.
 data TrailChanges {
-  growth: Map<DayKey, Int> = Map(),        // in views, for each day on which it wasn't 0
-  removed: Map<TotalKey, Tally> = Map(),   // the figures of the trails that are gone
-  funnels: Map<TotalKey, Funnel> = Map(),  // and how far their visits got
+  growth: Map<DayKey, Int> = Map(),         // in views, for each day on which it wasn't 0
+  removed: Map<TotalKey, Tally> = Map(),    // the figures of the trails that are gone
+  funnels: Map<FunnelKey, Funnel> = Map(),  // and how far their visits got
   all_saved_grew: Bool = true,
 }
 

@@ -1,3 +1,4 @@
+import codec
 import json
 import ./goal { Step }
 import ./report { Grouping, Question }
@@ -296,7 +297,8 @@ fn conversions_by(visitors: [u64]) -> Funnel {
 }
 
 test "the rules refuse a closing that gets any funnel's visits or converters wrong" {
-  key = each(Detail.all).key("g", date, "/", arrival(1).view.source)
+  total = each(Detail.all).key("s", date, "/", arrival(1).view.source)
+  key: FunnelKey = ("g", date, digest_of(total))
   right = conversions_by([1, 2])
   for stored in [
     some(right),
@@ -342,4 +344,9 @@ test "with 20 goals, a step of closing ends once it has 600 rows, and one of pur
   expect traffic.funnels.size() == 20 * 302 - 200
   while traffic.discarded.has("g1") { traffic.purge_some("g1") }
   expect traffic.funnels.size() == 19 * 302 and traffic.funnels.count_under("g1") == 0
+}
+
+test "a funnel is found by the digest that it was saved under" {
+  expect codec.hex(digest_of(("s", date, "page_and_source", "/shop", "hacker news", "social")))
+    == "60fb430231cf2797a819c16799538df8d381a87708402db9c39a4fe031324be9"
 }

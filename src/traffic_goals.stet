@@ -6,6 +6,18 @@ part of traffic
 
 pub type GoalKey = (Text, Text)  // the site's id, and the goal's name
 
+// The goal's id, the date, and a digest of the total that the funnel goes with. With 20 goals, keys
+// that spelled out long pages would fill the disk, and leave a small server no memory to close a
+// day.
+type FunnelKey = (Text, Date, Digest)
+type Digest = [u8; 32]
+
+// This is part of the stored keys, so it can't change. Only the last part may hold a space.
+fn digest_of(total: TotalKey) -> Digest {
+  (_, _, detail, page, source, channel) = total
+  sha256.sha256("{detail} {page} {channel} {source}")
+}
+
 pub data GoalIndexes { id: store.Index<Text> }
 
 pub GoalIndexes is store.Indexes<GoalKey, Goal> {
@@ -45,17 +57,28 @@ pub fn Traffic.delete_goal(edit self, key: GoalKey, now: Moment) -> Bool {
 }
 
 // Counts a trail's visits for each goal that covers its day, under their entry pages and sources.
-fn Traffic.count_for_goals(self, edit funnels: Map<TotalKey, Funnel>, key: TrailKey, trail: Trail) {
+fn Traffic.count_for_goals(
+  self,
+  edit funnels: Map<FunnelKey, Funnel>,
+  key: TrailKey,
+  trail: Trail,
+) {
   (site_id, date, visitor) = key
-  for row in @goals.all().under(site_id) {
-    goal = row.value()
-    if date < goal.first_date { continue }
-    for visit in trail.visits {
+  for visit in trail.visits {
+    var digests = List<Digest>()  // The goals share these, and many visits need none.
+    for row in @goals.all().under(site_id) {
+      goal = row.value()
+      if date < goal.first_date { continue }
       reached = steps_reached(goal.steps, visit.timed_views())
       if reached == 0 { continue }
-      for detail in Detail.all {
-        total_key = detail.key(goal.id, date, visit.entry.page, visit.entry.source)
-        funnels.get_or_insert_by(total_key, () => Funnel(goal.steps)).count(visitor, reached)
+      if digests.is_empty() {
+        View { page, source, .. } = visit.entry
+        digests = Detail.all.map(detail => digest_of(detail.key(site_id, date, page, source)))
+      }
+
+      for digest in digests {
+        edit funnel = funnels.get_or_insert_by((goal.id, date, digest), () => Funnel(goal.steps))
+        funnel.count(visitor, reached)
       }
     }
   }
@@ -67,21 +90,9 @@ fn merged(take stored: Funnel?, gain: Funnel) -> Funnel {
   funnel
 }
 
-// Like `each_total`. There's no funnel where no visit reached the first step.
-pub fn Traffic.each_funnel(
-  self,
-  goal: Goal,
-  date: Date,
-  detail: Detail,
-  page: Str?,
-  take_in: fn(TotalKey, Funnel),
-) {
-  rows = match page {
-    some(name) => @funnels.all().under((goal.id, date, detail.name, name))
-    none => @funnels.all().under((goal.id, date, detail.name))
-  }
-
-  for row in rows { take_in(row.key(), row.value()) }
+// How far the visits in one of the site's totals got, or none if none reached the first step.
+pub fn Traffic.funnel_of(self, goal: Goal, total: TotalKey) -> Funnel? {
+  @funnels.get((goal.id, total.1, digest_of(total)))
 }
 
 fn Traffic.guard_goals(self, before: Traffic, edit tx: Tx) {
@@ -99,7 +110,7 @@ fn Traffic.guard_goals(self, before: Traffic, edit tx: Tx) {
   tx.guard_rule("a goal is discarded when it or its site is deleted, and only then", goes_with_goal)
 }
 
-fn Traffic.guard_funnels(self, before: Traffic, gains: Map<TotalKey, Funnel>, edit tx: Tx) {
+fn Traffic.guard_funnels(self, before: Traffic, gains: Map<FunnelKey, Funnel>, edit tx: Tx) {
   var changed = 0
   as_expected = @funnels.all_changes(before.funnels, (key, old_funnel, new_funnel) => {
     if before.discarded.has(key.0) { return new_funnel is none }
