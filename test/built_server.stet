@@ -15,7 +15,7 @@ pub data Batch { views: List<View> }
 pub data Refused { reason: Text }
 pub data Receipt { accepted: Int, refused: List<Refused> }
 pub data Visitors { estimate: Int }
-pub data Figures { views: Int, bounces: Int, unique_visitors: Visitors }
+pub data Figures { views: Int, bounces: Int, unique_visitors: Visitors, conversions: Int? }
 pub data Report { total: Figures, row_count: Int, rows: List<Figures> }
 
 pub Batch is Json
@@ -57,4 +57,11 @@ pub fn add_site(owner_name: Str = "ann") -> Site {
   key = owner.post_json<Key>("/sites/{id}/keys", `{"label":"web"}`).key
   sender = web.Client { site: web.site(url), auth: web.bearer_from_secret(copy key, url) }
   Site { id, owner, sender }
+}
+
+pub data Step { page: Text, below: Bool = false }
+data Goal is Json { name: Text, steps: List<Step> }
+
+pub fn Site.add_goal(self, name: Str, take steps: List<Step>) {
+  _ = @owner.post_json<Goal>("/sites/{@id}/goals", json.encode(Goal { name, steps }))
 }

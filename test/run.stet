@@ -1,8 +1,8 @@
 // Sends the built server the most views that a day may have, each with its own visitor, page and
-// source, and asks for its largest reports after a kill.
+// source, and asks for its largest reports after a kill, with and without a goal.
 import exec
 import json
-import ./built_server { Batch, Receipt, Report, View }
+import ./built_server { Batch, Receipt, Report, Step, View }
 
 const batch_size = 1_000
 const day_size = 1_000_000
@@ -41,6 +41,14 @@ fn main() {
 
     // The site's hash key is random, so this allows six standard errors.
     if report.total.unique_visitors.estimate < 904_000 { panic("the estimate is far off") }
+  }
+
+  site.add_goal("any", List.filled(5, Step { page: "/", below: true }))
+  for by in ["page", "entry_page", "source"] {
+    report = site.owner.get_json<Report>("/sites/{site.id}/report?by={by}&limit=1000&goal=any")
+    if report.total.conversions != day_size or report.row_count != day_size {
+      panic("conversions are lost")
+    }
   }
 
   built_server.stop(server)

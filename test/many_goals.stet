@@ -1,0 +1,69 @@
+// Sends a server with 1G an ordinary day of a million views, for a site with 20 goals, and asks for
+// their reports after a kill. Half of the goals are made after the views.
+import exec
+import json { Json }
+import ./built_server { Batch, Receipt, Site, Step, View }
+
+const day_size = 1_000_000
+const visit_size = 4
+const visit_count = day_size / visit_size
+
+data Figures { visits: Int, reached: List<Int>, conversions: Int }
+data Report is Json { total: Figures, rows: List<Figures> }
+
+fn add_goal(site: Site, number: Int) {
+  site.add_goal("goal-{number}", [
+    Step { page: "/", below: true },
+    Step { page: "/shop", below: true },
+    Step { page: "/cart" },
+    Step { page: "/thanks", below: true },
+    Step { page: "/thanks/{number}" },
+  ])
+}
+
+// One visit in five sees the cart, and every other one of those converts for one of the goals.
+fn view_at(n: Int, start: Moment) -> View {
+  (visit, place) = (n / visit_size, n % visit_size)
+  url = match place {
+    2 if visit % 5 == 0 => "/cart"
+    3 if visit % 10 == 0 => "/thanks/{visit / 10 % 20}"
+    else => "/shop/item-{n % 971}"
+  }
+
+  View {
+    visitor: "v{visit}",
+    url,
+    referrer: "https://site{visit % 47}.example/",
+    at: start + 1ms * place,
+  }
+}
+
+fn main() {
+  memory = exec.EnvVar { name: "STET_MEMORY", value: "1G" }
+  var server = built_server.start([memory])
+  site = built_server.add_site()
+  start = Moment.from_seconds(Clock.now().seconds())  // so that no visit spans midnight
+  for number in 0..10 { add_goal(site, number) }
+  for first in 0..day_size by 1_000 {
+    batch = Batch { views: List.filled_by(1_000, i => view_at(first + i, start)) }
+    receipt = site.sender.post_json<Receipt>("/views", json.encode(batch))
+    if receipt.accepted != 1_000 { panic("a view was refused") }
+  }
+
+  for number in 10..20 { add_goal(site, number) }
+  _ = exec.stop(server, :kill, 0s)
+  server = built_server.start([memory])
+  reached = [1, 1, 5, 10, 200].map(one_in => visit_count / one_in)
+  for number in 0..20 {
+    by = ["date", "page", "entry_page", "source", "channel"][number % 5]
+    report =
+      site.owner.get_json<Report>("/sites/{site.id}/report?goal=goal-{number}&by={by}&limit=1000")
+    if report.total.visits != visit_count or report.total.reached != reached {
+      panic("the total is wrong")
+    }
+
+    if report.rows.sum(row => row.conversions) != reached[4] { panic("the rows don't add up") }
+  }
+
+  built_server.stop(server)
+}
