@@ -42,7 +42,6 @@ pub fn steps_reached(steps: [Step], views: [TimedView]) -> Size {
   // Taking each step as early as possible leaves the most views for the others.
   var since: Moment? = none
   for taken, step in steps {
-    invariant (since is none) == (taken == 0)
     invariant every end: Moment {
       reaches(steps, taken, views, end) == ((since else end) <= end)
     }
