@@ -1,7 +1,10 @@
 # Notes
 
 ## Open questions about the spec
-None.
+- Should a step's new `also` reach days that have closed? The ticket has reports count by it "at once,
+  including visits already posted", but rules 3 and 4 leave a closed day as it is, with no visits to
+  count again. The rules win, so it reaches only open days. A move has to be followed within 24 hours
+  of its day's end, or that day's sales on the new page stay uncounted.
 
 ## What must always hold
 1. Every view that was accepted is counted once, in exactly one visit, even after a crash.
@@ -17,11 +20,13 @@ None.
 8. Where there's a join code, nobody gets an account without it.
 9. No view is accepted that takes my site's day over its quota, even after a crash or with several
    senders at once.
-10. A visit counts at most once at each step of a goal, and only if it reached the step before, so
-    conversions never exceed visits.
+10. A visit counts at most once at each step of a goal, however many of the step's pages it saw, and
+    only if it reached the step before, so conversions never exceed visits.
 11. From its first date on, a goal's figures don't depend on the order in which it and the views
     arrived, and closing a day changes none of them.
 12. Making or deleting a goal changes no other figure.
+13. Only I can change a step, and doing so changes no other goal's figures, and no report without a
+    goal.
 
 ## Other rules
 - A join code is compared exactly, with its case and spaces. A `code` that isn't text, or a body that
@@ -64,6 +69,10 @@ None.
   goal, conversions come before either. A day with no matching views has no row. `bounce_rate` is null
   where there were no visits.
 - A step of `/` with `below` matches every page of the site's own host, and none on a subdomain.
+- A day counts by the `also` lists that stood at its closing time, even if the server was down then or
+  is still working through its visits. So one report may count its days by different lists.
+- A page in `also` is kept even if `below` already covers it, or another step has it. A null `also` is
+  invalid.
 - A goal's `first_date` can be in the future, if today has views from before there were goals, or the
   clock was set back. A report on it with no `to` then gets 400 until that date.
 - An empty `goal=` is no goal, as an empty filter is no filter.
@@ -73,4 +82,5 @@ None.
 - An invitation needs no consent. It takes effect at once, and lasts until the guest is removed or
   leaves. An owner can tell from it whether a name is a member's.
 - A stranger gets 404 for a site, and a guest gets 403 for what only the owner may do. For a new goal,
-  those come before a 400, which comes before a 409.
+  those come before a 400, which comes before a 409. For a step's `also`, they come before the 404 for
+  an unknown goal or step, which comes before a 400.
