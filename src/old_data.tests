@@ -1,20 +1,25 @@
-// Tests that start the server on the data folder in test/before_goals/. The last build that had no
-// goals wrote it in a scene, at noon on 2 March 2027.
-//
-// Ann's site quiet.example has no views. Her example.com has one on 28 February, which has closed.
-// On 2 March, `a` saw /shop at 09:00 from Google, /cart at 09:50 and /thanks at 09:55, and `b` saw
-// /shop at 09:00 and /cart at 09:01.
+// Tests that start the server on data folders that earlier builds wrote, each in a scene at noon on
+// 2 March 2027.
 import server/scenarios { kill, start }
 import ./main as server
 import ./scenes { add_server, buy_goal, log_in, post_views, rows_of, set_clock, total_of, view_of }
 
 with scenarios
 
-const old_files = embed "../test/before_goals/"
+// Ann's site quiet.example has no views. Her example.com has one on 28 February, which has closed.
+// On 2 March, `a` saw /shop at 09:00 from Google, /cart at 09:50 and /thanks at 09:55, and `b` saw
+// /shop at 09:00 and /cart at 09:01.
+const before_goals = embed "../test/before_goals/"
 const busy_site = "/sites/548d322f67af537d83b5faa4f04779c8"
 const quiet_site = "/sites/204a6e55173d92d57e0e12970386cd92"
 
-fn with_old_data(scene: fn()) {
+// Ann's example.com has the goals `buy` and `copy`, which both go from /shop through /cart to
+// /thanks. On 2 March, four visits got as far as /cart. One went on to /thanks, one to /order/done
+// and one to both, and the last had begun at /order/done.
+const before_also = embed "../test/before_also/"
+const shop_site = "/sites/efaf2251aff6d99d9bcfde65f713a50e"
+
+fn with_old_data(old_files: [(Str, [u8])], scene: fn()) {
   paths = old_files.map(((name, _)) => "data/{name}")
   var files = List<(Str, [u8])>()
   for i, (_, bytes) in old_files { files.push((paths[i], bytes)) }
@@ -26,7 +31,7 @@ fn with_old_data(scene: fn()) {
 }
 
 test "old data gives the reports that it did, and a late view still joins two of its visits" {
-  with_old_data(() => {
+  with_old_data(before_goals, () => {
     (ann, path) = (log_in("ann"), "{busy_site}/report?to=2027-03-02&by=page")
     expect total_of(ann.get(path)) == "6 4 2 ~2"
     expect rows_of(ann.get(path))
@@ -44,7 +49,7 @@ test "old data gives the reports that it did, and a late view still joins two of
 }
 
 test "a goal starts after the days that have old views, even once they have new ones too" {
-  with_old_data(() => {
+  with_old_data(before_goals, () => {
     ann = log_in("ann")
     sender = add_server(ann, busy_site)
     expect post_views(sender, [view_of("a", "02T09:25", "/cart")]).int_at("accepted") == 1
@@ -56,7 +61,7 @@ test "a goal starts after the days that have old views, even once they have new 
 }
 
 test "a goal counts from the day after the old views, whose own day still closes" {
-  with_old_data(() => {
+  with_old_data(before_goals, () => {
     ann = log_in("ann")
     sender = add_server(ann, busy_site)
     _ = ann.post("{busy_site}/goals", buy_goal)
@@ -65,5 +70,16 @@ test "a goal counts from the day after the old views, whose own day still closes
     _ = post_views(sender, [view_of("a", "03T09:00", "/shop")])
     expect total_of(ann.get("{busy_site}/report?goal=buy")) == "1 1 1 ~1 [1, 0, 0] ~0"
     expect ann.get("{busy_site}/report?to=2027-03-02").json_at("is_final") == "true"
+  })
+}
+
+test "goals from before steps had other pages are listed and counted as they were" {
+  with_old_data(before_also, () => {
+    ann = log_in("ann")
+    rest = `"steps":[{"page":"/shop","below":true},{"page":"/cart","below":false},`
+      + `{"page":"/thanks","below":false}],"first_date":"2027-03-01"}`
+    expect ann.get("{shop_site}/goals").json_at("goals")
+      == `[{"name":"buy",` + rest + `,{"name":"copy",` + rest + "]"
+    expect total_of(ann.get("{shop_site}/report?goal=buy")) == "13 4 0 ~4 [4, 4, 2] ~2"
   })
 }
