@@ -7,18 +7,25 @@ pub type Name = Text
   where 1 <= it.size <= 64 and it.bytes.all(byte => byte is 'a'..='z' | '0'..='9' | '-' | '_'),
     "must have 1 to 64 characters from a-z, 0-9, - and _"
 
-pub data Step is Json { page: Text, below: Bool = false }
+// The other pages that match a step, as when its own has moved.
+pub type Also = List<Text> where it.size <= 4
+
+pub data Step is Json { page: Text, below: Bool = false, also: Also = [] }
 pub type Steps = List<Step> where 1 <= it.size <= 5
 
 // Its figures are stored under `id`, so that a new goal can take its name while they're erased.
 // That's as random as a site's id, so no other goal or site has it.
 pub data Goal { id: Text, steps: Steps, first_date: Date }
 
+fn Step.matches(self, page: Str) -> Bool {
+  @matches_by(@page, page) or @also.any(other => @matches_by(other, page))
+}
+
 // Both pages are cleaned, so only a host's root ends in a slash, and only a page on the site's own
 // host begins with one.
-fn Step.matches(self, page: Str) -> Bool {
-  rest = page.strip_prefix(@page) else return false
-  rest.is_empty() or (@below and (rest.starts_with("/") or @page.ends_with("/")))
+fn Step.matches_by(self, listed: Str, seen: Str) -> Bool {
+  rest = seen.strip_prefix(listed) else return false
+  rest.is_empty() or (@below and (rest.starts_with("/") or listed.ends_with("/")))
 }
 
 // Whether some views match the first `count` steps in order of time, with none later than `end`.

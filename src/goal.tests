@@ -1,7 +1,7 @@
 expect Name.of("buy-2_b") is not none and Name.of("a".repeat(64)) is not none
 expect Name.of(each("", "Buy", "buy now", "b/c", "é")) is none and Name.of("a".repeat(65)) is none
 
-test "a step matches its page, and with `below` those beneath it on the same host" {
+test "a step matches each of its pages, and with `below` those beneath it on the same host" {
   for (page, seen, is_beneath) in [
     ("/shop", "/shop/hats/red", true),
     ("/shop", "/shopping", false),
@@ -16,8 +16,15 @@ test "a step matches its page, and with `below` those beneath it on the same hos
     ("https://blog.example.com/", "/post", false),
   ] {
     for below in [false, true] {
-      expect Step { page, below }.matches(page)
-      expect Step { page, below }.matches(seen) == (below and is_beneath)
+      for step in [
+        Step { page, below },
+        Step { page, below, also: ["/x"] },
+        Step { page: "/x", below, also: [page, "/y"] },
+        Step { page: "/x", below, also: ["/y", "/z", "/zz", page] },
+      ] {
+        expect step.matches(page)
+        expect step.matches(seen) == (below and is_beneath)
+      }
     }
   }
 }

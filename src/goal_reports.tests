@@ -125,6 +125,25 @@ test "a late view takes its place among the others, even after a restart" {
   })
 }
 
+fn Shop.post_visit(self, visitor: Str, pages: [Str]) {
+  @post(List.filled_by(pages.size, i => view_of(visitor, "02T09:0{i}", pages[i])))
+}
+
+test "a step's `below` applies to its other pages too" {
+  with_shop(shop => {
+    shop.post_visit("e", ["/store/hats", "/basket", "/thanks"])
+    shop.post_visit("f", ["/storefront", "/cart", "/thanks"])
+    shop.post_visit("g", ["/store", "/basket/edit", "/thanks"])
+    made = shop.owner.post(
+      "{shop.site}/goals",
+      `{"name": "moved", "steps": [{"page": "/shop", "below": true, "also": ["/store"]},`
+        + `{"page": "/cart", "also": ["/basket"]}, {"page": "/thanks"}]}`,
+    )
+    expect made.status() == 201
+    expect shop.owner.get("{shop.site}/report?goal=moved").json_at("total.reached") == "[2,1,1]"
+  })
+}
+
 test "a report on a goal leaves out the days before its first" {
   with_server(() => {
     shop = open_shop()

@@ -7,7 +7,7 @@ import server/http { Created, Reply, Request, Response, SignedIn }
 import server/verbs { Verbs }
 import ./access
 import ./address
-import ./goal { Goal, Name, Step, Steps }
+import ./goal { Also, Goal, Name, Step, Steps }
 import ./state { State, database }
 
 pub fn add_routes(edit router: http.Router<Text>) {
@@ -17,7 +17,18 @@ pub fn add_routes(edit router: http.Router<Text>) {
 }
 
 data NewGoal is Json { name: Name, steps: Steps }
-pub data GoalResponse is Json { name: Text, steps: Steps, first_date: Date }
+pub data StepResponse { page: Text, below: Bool, also: Also? }
+pub data GoalResponse is Json { name: Text, steps: List<StepResponse>, first_date: Date }
+
+fn GoalResponse.new(name: Str, goal: Goal) -> GoalResponse {
+  steps = goal.steps.map(step => StepResponse {
+    page: step.page,
+    below: step.below,
+    also: if step.also.is_empty() { none } else { step.also },
+  })
+
+  GoalResponse { name, steps, first_date: goal.first_date }
+}
 
 fn create(
   caller: SignedIn<Text>,
@@ -35,14 +46,26 @@ fn create(
     }
 
     first_date = state.traffic.first_goal_date(site_id, site.calendar(), tx.now)
-    state.traffic.add_goal((site_id, new.name), Goal { id, steps, first_date })
-    Created(GoalResponse { name: new.name, steps, first_date }).respond()
+    goal = Goal { id, steps, first_date }
+    state.traffic.add_goal((site_id, new.name), goal)
+    Created(GoalResponse(new.name, goal)).respond()
   })
 }
 
 fn cleaned(step: Step, domain: Str) -> Step {
-  page: Text? = address.page_of(step.page, domain) catch _ { none }
-  Step { ..step, page: error.check_field("steps", page, "must have pages on this site") }
+  page = cleaned_page(step.page, domain)
+  var also = List<Text>()
+  for written in step.also {
+    other = cleaned_page(written, domain)
+    if other != page { also.push_unique(other) }
+  }
+
+  Step { ..step, page, also }
+}
+
+fn cleaned_page(written: Str, domain: Str) -> Text {
+  page: Text? = address.page_of(written, domain) catch _ { none }
+  error.check_field("steps", page, "must have pages on this site")
 }
 
 pub data GoalsResponse is Json { goals: List<GoalResponse> }
@@ -54,9 +77,10 @@ fn list(caller: SignedIn<Text>, request: Request, site_id: Str) -> GoalsResponse
 // privacy.stet covers this function and not the handler, so put any new logic here.
 pub fn response_for(state: State, caller: SignedIn<Text>, site_id: Str) -> GoalsResponse {
   viewer = access.viewer(state, caller, site_id)
-  goals = state.traffic.goals.all().under(viewer.site_id).to_list().map((((_, name), goal)) => {
-    GoalResponse { name, steps: goal.steps, first_date: goal.first_date }
-  })
+  goals = state.traffic.goals.all()
+    .under(viewer.site_id)
+    .to_list()
+    .map((((_, name), goal)) => GoalResponse(name, goal))
 
   GoalsResponse { goals }
 }

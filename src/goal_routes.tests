@@ -54,6 +54,39 @@ test "an invalid goal gets 400" {
   })
 }
 
+fn goal_with_also(also: Str) -> Text {
+  `{"name":"buy","steps":[{"page":"/cart","also":["/cart/"]},{"page":"/thanks","also":`
+    + also
+    + "}]}"
+}
+
+// Repeats count toward the limit of four.
+const bad_lists: List<Text> = [
+  `["https://other.org/"]`,
+  `["/a", "/a", "/b", "/c", "/d"]`,
+  `["/a", ""]`,
+  `["` + "/".pad_end(2_049, 'a') + `"]`,
+  `[null]`,
+  `"/a"`,
+  "null",
+]
+
+test "a new goal's other pages are cleaned, and shown only where any are left" {
+  with_server(() => {
+    ann = sign_up("ann")
+    site = add_site(ann)
+    for also in bad_lists {
+      expect ann.post("{site}/goals", goal_with_also(also)).status() == 400
+    }
+
+    made = ann.post("{site}/goals", goal_with_also(`["/z?id=7", "/thanks/", "/a", "/z/"]`))
+    expect made.status() == 201
+    expect made.json_at("steps")
+      == `[{"page":"/cart","below":false},{"page":"/thanks","below":false,"also":["/z","/a"]}]`
+    expect ann.get("{site}/goals").json_at("goals") == "[{made.body}]"
+  })
+}
+
 test "a guest may only look at goals, and a stranger gets 404 whether or not there's one" {
   has_goal = each(false, true)
   with_server(() => {

@@ -25,7 +25,8 @@ fn set_up_customer(name: Str) -> Customer {
   site = add_site(owner, "{name}.example")
   server = add_server(owner, site)
   _ = post_views(server, [view_of("a", "01T08:00", "/{name}", "https://{name}-friend.example")])
-  _ = add_goal(owner, site, "{name}-goal", ["/{name}"])
+  step = json.object().put("page", "/{name}").put("also", ["/{name}-moved"]).finish()
+  _ = owner.post("{site}/goals", "\{\"name\":\"{name}-goal\",\"steps\":[{step}]}")
   (guest, former) = (sign_up("{name}-guest"), sign_up("{name}-former"))
   _ = invite(owner, site, guest.name)
   former_id = invite(owner, site, former.name)

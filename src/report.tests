@@ -44,15 +44,17 @@ fn expected_refusal(view: Seen, now: Int) -> Refusal? {
   if now >= (view.day() + 2) * minutes_per_day { :day_closed } else { none }
 }
 
-// A step of a goal is one of the pages, or none for any page.
-type Plan = List<Few?> where 1 <= it.size <= 5
+// A step of a goal has one of the pages, or none for any page, and may have some others.
+type OtherPages = List<Few> where it.size <= 2
+data Stage { page: Few?, also: OtherPages }
+type Plan = List<Stage> where 1 <= it.size <= 5
 
 // For each step, finds all the views that could serve it after some view served the one before.
-fn progress_of(visit: [Seen], plan: [Few?]) -> Int {
+fn progress_of(visit: [Seen], plan: [Stage]) -> Int {
   var serving = copy visit
-  for reached, page in plan {
+  for reached, stage in plan {
     serving = visit.filter(view => {
-      (page.map(n => view.page == "/{n}") else true)
+      (stage.page.map(own => (stage.also + [own]).any(n => view.page == "/{n}")) else true)
         and serving.any(earlier => earlier.minute <= view.minute)
     })
 
@@ -66,7 +68,7 @@ fn progress_of(visit: [Seen], plan: [Few?]) -> Int {
 data Placed { view: Seen, origin: Origin, is_entry: Bool, visit_size: Int, progress: Int }
 
 // Sorts the views, and cuts them at each new visitor, midnight and long pause.
-fn place(views: [Seen], plan: [Few?]) -> List<Placed> {
+fn place(views: [Seen], plan: [Stage]) -> List<Placed> {
   var visits = List<List<Seen>>()
   for view in views.sorted_by(
     view => (view.visitor, view.minute, Int(view.origin), view.page[..])
@@ -103,7 +105,7 @@ fn visits_reaching(placed: [Placed], steps: Int) -> List<Placed> {
 
 // Views, visits, bounces and visitors, and then any goal's steps, conversions and converters. So
 // few visitors are estimated exactly.
-fn numbers_of(placed: [Placed], plan: [Few?]) -> Text {
+fn numbers_of(placed: [Placed], plan: [Stage]) -> Text {
   (visits, bounces) = (placed.count(one => one.is_entry), placed.count(one => one.visit_size == 1))
   usual = "{placed.size} {visits} {bounces} ~{Set.of(placed.map(one => one.view.visitor)).size}"
   if plan.is_empty() { return usual }
@@ -126,7 +128,7 @@ fn expected_lines(
   views: [Seen],
   question: Question,
   by: Grouping,
-  plan: [Few?] = [],
+  plan: [Stage] = [],
 ) -> List<Text> {
   kept = place(views, plan).filter(one => {
     question.from <= date_at(one.view.day()) <= question.to
@@ -308,8 +310,12 @@ fn change_goal(
   yesterday = now / minutes_per_day - 1
   goals[name] = ModelGoal { plan, first_day: yesterday }
 
-  steps = plan.map(page => page.map(n => goal.Step { page: "/{n}" })
-    else goal.Step { page: "/", below: true })
+  steps = plan.map(stage => goal.Step {
+    page: stage.page.map(n => "/{n}") else "/",
+    below: stage.page is none,
+    also: stage.also.map(n => "/{n}"),
+  })
+
   first_date = traffic.first_goal_date("a", any_site().calendar(), moment_at(now))
   expect first_date == date_at(yesterday)
   traffic.add_goal(("a", "{name}"), Goal { id, steps, first_date })
