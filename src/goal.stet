@@ -15,7 +15,37 @@ pub type Steps = List<Step> where 1 <= it.size <= 5
 
 // Its figures are stored under `id`, so that a new goal can take its name while they're erased.
 // That's as random as a site's id, so no other goal or site has it.
-pub data Goal { id: Text, steps: Steps, first_date: Date }
+pub data Goal {
+  id: Text,
+  steps: Steps,
+  first_date: Date,
+
+  // A closed day's visits take a while to be counted for good, and its figures mustn't change
+  // meanwhile. So when a step changes, each such day keeps here the steps that it closed with.
+  closed_with: Map<Date, Steps> = Map(),
+}
+
+// The steps by which a day's trails are counted.
+pub fn Goal.steps_on(self, date: Date) -> read Steps { @closed_with.get(date) else @steps }
+
+// Replaces a step's other pages, for every day but those in `closed`.
+pub fn Goal.with_also(self, index: Size, also: Also, closed: [Date]) -> Goal {
+  require index < @steps.size
+
+  var closed_with = Map<Date, Steps>()
+  for date in closed { closed_with[date] = @steps_on(date) }
+  var steps = @steps
+  steps[index].also = also
+  Goal { ..self, steps, closed_with }
+}
+
+// A goal keeps its id, its first date, and each step's `page` and `below`.
+pub fn Goal.may_follow(self, was: Goal) -> Bool {
+  @id == was.id
+    and @first_date == was.first_date
+    and @steps.map(step => (step.page, step.below))
+      == was.steps.map(step => (step.page, step.below))
+}
 
 fn Step.matches(self, page: Str) -> Bool {
   @matches_by(@page, page) or @also.any(other => @matches_by(other, page))

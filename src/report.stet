@@ -157,7 +157,7 @@ fn each_piece(traffic: Traffic, site_id: Str, question: Question, take_in: fn(Pi
       goal = question.goal else return
       for visit in trail.visits {
         var funnel = Funnel(goal.steps)
-        funnel.count(visitor, steps_reached(goal.steps, visit.timed_views()))
+        funnel.count(visitor, steps_reached(goal.steps_on(date), visit.timed_views()))
         entry = visit.entry
         piece = Piece { date, page: entry.page, source: entry.source, amount: :funnel(funnel) }
         if question.keeps(piece) { take_in(piece) }

@@ -68,7 +68,7 @@ fn progress_of(visit: [Seen], plan: [Stage]) -> Int {
 data Placed { view: Seen, origin: Origin, is_entry: Bool, visit_size: Int, progress: Int }
 
 // Sorts the views, and cuts them at each new visitor, midnight and long pause.
-fn place(views: [Seen], plan: [Stage]) -> List<Placed> {
+fn place(views: [Seen], goal: ModelGoal?) -> List<Placed> {
   var visits = List<List<Seen>>()
   for view in views.sorted_by(
     view => (view.visitor, view.minute, Int(view.origin), view.page[..])
@@ -91,7 +91,7 @@ fn place(views: [Seen], plan: [Stage]) -> List<Placed> {
         origin: visit[0].origin,
         is_entry: i == 0,
         visit_size: visit.size,
-        progress: progress_of(visit, plan),
+        progress: goal.map(its => progress_of(visit, its.plan_on(view.day()))) else 0,
       })
     }
   }
@@ -128,9 +128,10 @@ fn expected_lines(
   views: [Seen],
   question: Question,
   by: Grouping,
-  plan: [Stage] = [],
+  goal: ModelGoal? = none,
 ) -> List<Text> {
-  kept = place(views, plan).filter(one => {
+  plan = goal?.plan else []
+  kept = place(views, goal).filter(one => {
     question.from <= date_at(one.view.day()) <= question.to
       and (question.page else one.view.page) == one.view.page
       and (question.source else one.origin.source) == one.origin.source
@@ -262,13 +263,24 @@ fn close_one_visitor(edit traffic: Traffic, now: Int) {
 }
 
 // Each of the site's goals is named by a number. `replace` deletes any that has it, and makes one.
-type GoalChange = keep | replace(Few, Plan) | delete(Few)
+type GoalChange = keep | replace(Few, Plan) | delete(Few) | set_also(Few, Size, OtherPages)
 data Round { batch: Batch, change: GoalChange, then: Step, waits: Bool }
 type Rounds = List<Round> where it.size <= 10
 
-data ModelGoal { plan: Plan, first_day: Int }
+data Edit { minute: Int, step: Int, also: OtherPages }
+data ModelGoal { plan: Plan, first_day: Int, edits: List<Edit> = [] }
 
-test "a goal's figures agree with a plain list of views, whenever it's made or a day closes" (
+// A day counts by the edits that were made before it closed.
+fn ModelGoal.plan_on(self, day: Int) -> Plan {
+  var plan = @plan
+  for made in @edits {
+    if made.minute < (day + 2) * minutes_per_day { plan[made.step].also = made.also }
+  }
+
+  plan
+}
+
+test "a goal's figures agree with a plain list of views, whenever it's made or changed or a day closes" (
   first_plan: Plan,
   rounds: Rounds,
   filters: Filters,
@@ -301,6 +313,12 @@ fn change_goal(
   id: Str,
   now: Int,
 ) {
+  if change is :set_also(name, step, also) and edit goals.get(name) is some(model) {
+    index = step % model.plan.size
+    model.edits.push(Edit { minute: now, step: index, also })
+    _ = traffic.set_also(("a", "{name}"), index, also.map(n => "/{n}"), moment_at(now))
+  }
+
   if change is :replace(name, _) | :delete(name) {
     expect traffic.delete_goal(("a", "{name}"), moment_at(now))
       == (goals.swap_remove(name) is not none)
@@ -332,7 +350,7 @@ fn expect_same_reports(
     for name, model in goals {
       from = max(asked.from, date_at(model.first_day))
       question = Question { ..asked, from, by, goal: traffic.goals.get(("a", "{name}")) }
-      expect actual_lines(traffic, "a", question) == expected_lines(views, question, by, model.plan)
+      expect actual_lines(traffic, "a", question) == expected_lines(views, question, by, model)
     }
   }
 }

@@ -119,17 +119,17 @@ pub State is saved_state.Stored {
       message: "The site has too many guests.",
     )
 
-    goals_by_owner = traffic.goals.all_changes(
-      before.traffic.goals,
-      ((site_id, _), old_goal, new_goal) => {
-        before.sites.get(site_id)?.owner == tx.user_id and (old_goal is none or new_goal is none)
-      },
-    )
+    goals_by_owner = traffic.goals.all_changes(before.traffic.goals, ((site_id, _), _, _) => {
+      before.sites.get(site_id)?.owner == tx.user_id
+    })
 
-    tx.guard_rule(
-      "only a site's owner makes or deletes a goal, and nobody edits one",
-      goals_by_owner,
-    )
+    tx.guard_rule("only a site's owner makes, changes or deletes a goal", goals_by_owner)
+    only_also = traffic.goals.all_changes(before.traffic.goals, (_, old_goal, new_goal) => {
+      (some(was), some(goal)) = (old_goal, new_goal) else return true
+      goal.may_follow(was)
+    })
+
+    tx.guard_rule("a goal changes only in its steps' other pages", only_also)
     few_goals = traffic.goals.all_changes(before.traffic.goals, ((site_id, _), _, _) => {
       traffic.goals.count_under(site_id) <= max_goals_per_site
     })

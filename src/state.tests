@@ -62,10 +62,14 @@ fn delete_goal(edit state: State) {
   expect state.traffic.delete_goal(("s", "buy"), Moment.epoch())
 }
 
-test "only a site's owner makes or deletes a goal, and nobody edits one" {
+test "only a site's owner makes, changes or deletes a goal, and nobody replaces one" {
   user = each("ann", "bo", "cy", "")
   expect is_allowed(user, state => add_goal(edit state, "s", "new")) == (user == "ann")
   expect is_allowed(user, state => delete_goal(edit state)) == (user == "ann")
+  expect is_allowed(
+    user,
+    state => _ = state.traffic.set_also(("s", "buy"), 0, ["/moved"], Moment.epoch()),
+  ) == (user == "ann")
   expect not is_allowed(user, state => add_goal(edit state, "no site", "new"))
   expect not is_allowed(user, state => {
     delete_goal(edit state)

@@ -11,7 +11,7 @@ import server/saved_state { Tx }
 import server/store
 import ./calendar { Calendar }
 import ./funnel { Funnel }
-import ./goal { Goal, steps_reached }
+import ./goal { Also, Goal, steps_reached }
 import ./intake { Arrival, Refusal }
 import ./tally { Tally }
 import ./totals { Detail, TotalKey }

@@ -2,6 +2,7 @@ import codec
 import json
 import ./goal { Step }
 import ./report { Grouping, Question }
+import ./site { Site }
 import ./source { Channel, Source }
 import ./state { State }
 import ./visits { Part }
@@ -288,6 +289,85 @@ test "the rules refuse to keep a deleted goal's funnels, or to discard a live on
     expect broken_rule_after(traffic, noon, after => after.discarded.insert(id, discarded))
       .contains("is discarded")
   }
+}
+
+fn Traffic.edit_goal(edit self, make_edit: fn(edit Goal)) {
+  expect @goals.update(("s", "any"), make_edit)
+}
+
+// Returns the rule of the whole State that the site's owner breaks by this edit, or "".
+fn broken_goal_rule(make_edit: fn(edit Goal)) -> Text {
+  var before = State {}, tx = saved_state.fake_tx("ann", noon)
+  site = Site { owner: "ann", domain: "example.com", time_zone: "UTC", visitor_key: [0; 16] }
+  before.sites.put("s", site)
+  before.traffic.add_goal(("s", "any"), any_page("g"))
+  var after = copy before
+  after.traffic.edit_goal(make_edit)
+  saved_state.run_rules(before, after, edit tx)
+  tx.broken_rule.map(rule => "{rule.text()}") else ""
+}
+
+test "the rules refuse to change anything of a goal but its steps' other pages" {
+  expect broken_goal_rule(goal => goal.steps[0].also = ["/moved"]) == ""
+  expect broken_goal_rule(goal => goal.id = "h").contains("is discarded")
+  for rule in [
+    broken_goal_rule(goal => goal.steps[0].page = "/moved"),
+    broken_goal_rule(goal => goal.steps[0].below = false),
+    broken_goal_rule(goal => goal.steps = goal.steps + goal.steps),
+    broken_goal_rule(goal => goal.first_date = Date.from_day_number(1)),
+  ] {
+    expect rule.contains("changes only in")
+  }
+}
+
+test "the rules refuse a change to a step that reaches a closed day, or misses an open one" {
+  var waiting = Traffic()
+  waiting.add_goal(("s", "any"), any_page("g"))
+  _ = waiting.record("s", [arrival(1)], noon)
+  for (traffic, now, is_open) in [
+    (copy waiting, closing_time - 1ms, true),
+    (copy waiting, closing_time, false),
+    (half_closed_with_goal(), noon, false),
+  ] {
+    expect broken_rule_after(
+      traffic,
+      now,
+      after => _ = after.set_also(("s", "any"), 0, ["/a"], now),
+    ) == ""
+    wrong: List<Date> = if is_open { [date] } else { [] }
+    expect broken_rule_after(traffic, now, after => {
+      after.edit_goal(goal => goal = goal.with_also(0, ["/a"], wrong))
+    }).contains("every open day, and no closed one")
+  }
+}
+
+fn Traffic.conversions_on(self, day: Date) -> Int? {
+  question = Question { from: day, to: day, goal: @goals.get(("s", "any")) }
+  report.answer(self, "s", question, offset: 0, limit: 1).total.of_goal.value.conversions
+}
+
+test "each closed day keeps the list that it closed with, through later changes and its closing" {
+  var traffic = Traffic()
+  traffic.add_goal(("s", "any"), Goal { ..any_page("g"), steps: [Step { page: "/thanks" }] })
+  dates = [0, 1, 2].map(n => Date.from_day_number(n))
+  for n, day in dates {
+    closes_at = closing_time + 24h * n
+    arrivals = [1, 2, 3].map(visitor => Arrival { ..arrival(u64(visitor)), date: day, closes_at })
+    _ = traffic.record("s", arrivals, noon)
+  }
+
+  // The first day is a third done, and the second closes without being begun.
+  traffic.close_some(("s", date), step_size: 1)
+  _ = traffic.set_also(("s", "any"), 0, ["/"], closing_time)
+  expect dates.map(day => traffic.conversions_on(day)) == [0, 3, 3]
+  _ = traffic.set_also(("s", "any"), 0, [], closing_time + 24h)
+  expect dates.map(day => traffic.conversions_on(day)) == [0, 3, 0]
+  for day in dates[..2] { traffic.close_some(("s", day)) }
+  expect dates.map(day => traffic.conversions_on(day)) == [0, 3, 0]
+
+  // Days that have finished closing need no steps kept for them.
+  expect traffic.set_also(("s", "any"), 0, ["/"], closing_time + 24h).closed_with.is_empty()
+  expect dates.map(day => traffic.conversions_on(day)) == [0, 3, 3]
 }
 
 fn conversions_by(visitors: [u64]) -> Funnel {

@@ -46,6 +46,16 @@ pub fn Traffic.add_goal(edit self, key: GoalKey, take goal: Goal) {
   @goals.insert(key, goal)
 }
 
+// Replaces a step's other pages, for the days that are still open. Returns the changed goal.
+pub fn Traffic.set_also(edit self, key: GoalKey, index: Size, also: Also, now: Moment) -> Goal {
+  goal = @goals.get(key) else panic("the caller found the goal")
+  closing = @days_from(key.0, goal.first_date)
+    .filter(((_, day)) => not day.is_open(now) and day.in_totals < day.views)
+  changed = goal.with_also(index, also, closing.map((((_, date), _)) => date))
+  @goals.put(key, changed)
+  changed
+}
+
 // Has `purge_some` remove its funnels. Returns false if there's no such goal.
 pub fn Traffic.delete_goal(edit self, key: GoalKey, now: Moment) -> Bool {
   claim identical(self, Traffic { ..old self, goals: @goals, discarded: @discarded })
@@ -69,7 +79,7 @@ fn Traffic.count_for_goals(
     for row in @goals.all().under(site_id) {
       goal = row.value()
       if date < goal.first_date { continue }
-      reached = steps_reached(goal.steps, visit.timed_views())
+      reached = steps_reached(goal.steps_on(date), visit.timed_views())
       if reached == 0 { continue }
       if digests.is_empty() {
         View { page, source, .. } = visit.entry
@@ -96,13 +106,25 @@ pub fn Traffic.funnel_of(self, goal: Goal, total: TotalKey) -> Funnel? {
 }
 
 fn Traffic.guard_goals(self, before: Traffic, edit tx: Tx) {
-  starts_in_time = @goals.all_changes(before.goals, ((site_id, _), _, new_goal) => {
-    goal = new_goal else return true
+  starts_in_time = @goals.all_changes(before.goals, ((site_id, _), old_goal, new_goal) => {
+    (none, some(goal)) = (old_goal, new_goal) else return true
     @days_from(site_id, goal.first_date).all(((_, day)) => day.closing_steps == 0 and day.has_times)
   })
 
   tx.guard_rule("a goal starts after every day that has closed or lacks times", starts_in_time)
-  goes_with_goal = @goals.all_old_rows(before.goals, goal => @discarded.has(goal.id))
+  reaches_open_days = @goals.all_changes(before.goals, ((site_id, _), old_goal, new_goal) => {
+    (some(was), some(goal)) = (old_goal, new_goal) else return true
+    @days_from(site_id, goal.first_date).all((((_, date), day)) => {
+      if day.is_open(tx.now) { return goal.steps_on(date) == goal.steps }
+      day.in_totals == day.views or goal.steps_on(date) == was.steps_on(date)
+    })
+  })
+
+  tx.guard_rule("a change to a step reaches every open day, and no closed one", reaches_open_days)
+  goes_with_goal = @goals.all_changes(before.goals, (_, old_goal, new_goal) => {
+    was = old_goal else return true
+    new_goal?.id == was.id or @discarded.has(was.id)
+  })
     and @discarded.all_changes(before.discarded, (id, _, _) => {
       @goals.count_by(it => it.id, id) == 0 and @goals.count_under(id) == 0
     })
