@@ -5,8 +5,8 @@ import server/scenarios {
   Reply, TestClient, becomes_true, count_files_containing, kill, move_clock, start, wait,
 }
 import ./scenes {
-  add_goal, add_server, add_site, buy_goal, post_views, rows_of, set_clock, sign_up, total_of,
-  view_of, with_server,
+  add_goal, add_server, add_site, buy_goal, post_views, put_also, rows_of, set_clock, sign_up,
+  total_of, view_of, with_server,
 }
 
 with scenarios
@@ -31,6 +31,10 @@ fn open_shop() -> Shop {
 
 fn Shop.make_goal(self) -> Reply { @owner.post("{@site}/goals", buy_goal) }
 fn Shop.report(self, query: Str = "") -> Reply { @owner.get("{@site}/report?goal=buy&{query}") }
+
+fn Shop.set_also(self, step: Int, pages: [Str]) {
+  expect put_also(@owner, @site, step, pages).status() == 200
+}
 
 fn Shop.post(self, views: [Text]) {
   expect post_views(@server, views).int_at("accepted") == views.size
@@ -125,8 +129,47 @@ test "a late view takes its place among the others, even after a restart" {
   })
 }
 
-fn Shop.post_visit(self, visitor: Str, pages: [Str]) {
-  @post(List.filled_by(pages.size, i => view_of(visitor, "02T09:0{i}", pages[i])))
+fn Shop.post_visit(self, visitor: Str, pages: [Str], hour: Str = "02T09") {
+  @post(List.filled_by(pages.size, i => view_of(visitor, "{hour}:0{i}", pages[i])))
+}
+
+test "a step's new list counts visits already posted, once each, and changes no other figure" {
+  with_shop(shop => {
+    _ = shop.make_goal()
+    _ = shop.owner.post("{shop.site}/goals", buy_goal.replace("buy", "copy"))
+    shop.post([
+      view_of("a", "02T09:00", "/shop", google),
+      view_of("a", "02T09:01", "/cart"),
+      view_of("a", "02T09:02", "/thanks"),
+      view_of("b", "02T10:00", "/shop", google),
+      view_of("b", "02T10:01", "/cart"),
+      view_of("b", "02T10:02", "/order/done"),
+    ])
+
+    shop.post_visit("c", ["/shop", "/cart", "/thanks", "/order/done"], "02T10")
+    shop.post_visit("d", ["/order/done", "/shop", "/cart"], "02T10")
+    others = ["by=page", "by=page&goal=copy"].map(query => "{shop.site}/report?{query}")
+    before = others.map(path => shop.owner.get(path).body)
+    expect total_of(shop.report()) == "13 4 0 ~4 [4, 4, 2] ~2"
+
+    shop.set_also(3, ["/order/done"])
+    expect total_of(shop.report()) == "13 4 0 ~4 [4, 4, 3] ~3"
+    expect shop.report().contains(`"conversion_rate":0.7500`)
+    expect rows_of(shop.report("by=source"))
+      == ["search google 6 2 0 ~2 [2, 2, 2] ~2", "direct (direct) 7 2 0 ~2 [2, 2, 1] ~1"]
+    expect others.map(path => shop.owner.get(path).body) == before
+    expect others.map(path => total_of(shop.owner.get(path)))
+      == ["13 4 0 ~4", "13 4 0 ~4 [4, 4, 2] ~2"]
+
+    kill()
+    start([])
+    expect shop.report().json_at("total.reached") == "[4,4,3]"
+    shop.post([view_of("d", "02T10:05", "/order/done")])
+    expect shop.report().json_at("total.reached") == "[4,4,4]"
+    shop.set_also(3, [])
+    expect shop.report().json_at("total.reached") == "[4,4,2]"
+    expect not shop.owner.get("{shop.site}/goals").contains(`"also"`)
+  })
 }
 
 test "a step's `below` applies to its other pages too" {
@@ -134,6 +177,11 @@ test "a step's `below` applies to its other pages too" {
     shop.post_visit("e", ["/store/hats", "/basket", "/thanks"])
     shop.post_visit("f", ["/storefront", "/cart", "/thanks"])
     shop.post_visit("g", ["/store", "/basket/edit", "/thanks"])
+    _ = shop.make_goal()
+    shop.set_also(1, ["/store"])
+    shop.set_also(2, ["/basket"])
+    expect shop.report().json_at("total.reached") == "[2,1,1]"
+
     made = shop.owner.post(
       "{shop.site}/goals",
       `{"name": "moved", "steps": [{"page": "/shop", "below": true, "also": ["/store"]},`

@@ -1,4 +1,4 @@
-// The routes that make, list and delete a site's goals.
+// The routes that make, list, change and delete a site's goals.
 import codec
 import error
 import json { Json }
@@ -13,6 +13,7 @@ import ./state { State, database }
 pub fn add_routes(edit router: http.Router<Text>) {
   router.write("POST /sites/:site_id/goals", create)
   router.read("GET /sites/:site_id/goals", list)
+  router.write("PUT /sites/:site_id/goals/:name/steps/:number", set_also)
   router.write("DELETE /sites/:site_id/goals/:name", delete)
 }
 
@@ -53,19 +54,46 @@ fn create(
 }
 
 fn cleaned(step: Step, domain: Str) -> Step {
-  page = cleaned_page(step.page, domain)
-  var also = List<Text>()
-  for written in step.also {
-    other = cleaned_page(written, domain)
-    if other != page { also.push_unique(other) }
-  }
-
-  Step { ..step, page, also }
+  page = cleaned_page("steps", step.page, domain)
+  also = step.also.map(written => cleaned_page("steps", written, domain))
+  Step { ..step, page, also: others_than(page, also) }
 }
 
-fn cleaned_page(written: Str, domain: Str) -> Text {
+fn cleaned_page(field: Literal, written: Str, domain: Str) -> Text {
   page: Text? = address.page_of(written, domain) catch _ { none }
-  error.check_field("steps", page, "must have pages on this site")
+  error.check_field(field, page, "must have pages on this site")
+}
+
+// Drops repeats and the step's own page, and keeps the rest in order.
+fn others_than(own: Str, pages: Also) -> Also {
+  var others = List<Text>()
+  for page in pages {
+    if page != own { others.push_unique(page) }
+  }
+
+  others
+}
+
+data StepChange is Json { also: Also }
+
+fn set_also(
+  caller: SignedIn<Text>,
+  request: Request,
+  site_id: Str,
+  name: Str,
+  number: http.Later<Int>,
+  sent: http.Later<StepChange>,
+) -> Response {
+  database.write(request, caller, (state, tx) => {
+    site = access.owner(state, caller, site_id).site
+    steps = error.found(state.traffic.goals.get((site_id, name))).steps
+    position = number.read()
+    if not (1 <= position <= steps.size) { fail error.not_found() }
+    pages = sent.read().also.map(written => cleaned_page("also", written, site.domain))
+    also = others_than(steps[position - 1].page, pages)
+    goal = state.traffic.set_also((site_id, name), position - 1, also, tx.now)
+    http.json_of(200, GoalResponse(name, goal))
+  })
 }
 
 pub data GoalsResponse is Json { goals: List<GoalResponse> }

@@ -1,7 +1,8 @@
 import tasks
 import server/scenarios { kill, start }
 import ./scenes {
-  add_goal, add_server, add_site, buy_goal, post_views, set_clock, sign_up, view_of, with_server,
+  add_goal, add_server, add_site, buy_goal, post_views, put_also, set_clock, sign_up, view_of,
+  with_server,
 }
 
 with scenarios
@@ -84,6 +85,68 @@ test "a new goal's other pages are cleaned, and shown only where any are left" {
     expect made.json_at("steps")
       == `[{"page":"/cart","below":false},{"page":"/thanks","below":false,"also":["/z","/a"]}]`
     expect ann.get("{site}/goals").json_at("goals") == "[{made.body}]"
+  })
+}
+
+test "a step's other pages are cleaned and replaced, and the rest of its goal is kept" {
+  with_server(() => {
+    set_clock("02T12:00")
+    ann = sign_up("ann")
+    site = add_site(ann)
+    made = ann.post("{site}/goals", buy_goal).body
+    sent = ["https://www.example.com/order/done/?id=7", "/de/danke", "/order/done", "/thanks/"]
+    for _ in 0..2 {
+      changed = put_also(ann, site, 3, sent)
+      expect changed.status() == 200 and changed.text_at("first_date") == "2027-03-01"
+      expect changed.body == made.replace(`false}]`, `false,"also":["/order/done","/de/danke"]}]`)
+      expect ann.get("{site}/goals").json_at("goals") == "[{changed.body}]"
+    }
+
+    expect put_also(ann, site, 3, ["/merci"]).json_at("steps.2.also") == `["/merci"]`
+    expect put_also(ann, site, 3, []).body == made
+  })
+}
+
+test "a change to a step gets 403 or 404 before 400, and a refusal changes nothing" {
+  with_server(() => {
+    (ann, guest, stranger) = (sign_up("ann"), sign_up("bo"), sign_up("cy"))
+    site = add_site(ann)
+    _ = ann.post("{site}/guests", `{"name":"bo"}`)
+    _ = ann.post("{site}/goals", buy_goal)
+    before = put_also(ann, site, 3, ["/kept"]).body
+    bad_bodies: List<Text> = ["", "\{", `{}`, `{"also":[],"page":"/a"}`]
+    for body in bad_bodies + bad_lists.map(also => `{"also":` + also + "}") {
+      expect ann.put("{site}/goals/buy/steps/3", body).status() == 400
+    }
+
+    unknown = ["0", "4", "x", "-1", "-9223372036854775808", "9".repeat(30)].map(
+      step => "buy/steps/{step}"
+    ) + ["nope/steps/1", "{"a".repeat(4_000)}/steps/1"]
+    for body in [`{"also":["/a"]}`, `{}`, "\{"] {
+      for path in unknown { expect ann.put("{site}/goals/{path}", body).status() == 404 }
+      for path in unknown + ["buy/steps/3"] {
+        expect guest.put("{site}/goals/{path}", body).status() == 403
+        expect stranger.put("{site}/goals/{path}", body).status() == 404
+      }
+    }
+
+    expect ann.get("{site}/goals").json_at("goals") == "[{before}]"
+  })
+}
+
+test "changes made at once to different steps are all kept" {
+  with_server(() => {
+    ann = sign_up("ann")
+    site = add_site(ann)
+    _ = ann.post("{site}/goals", buy_goal)
+    simulate(only: [], () => {
+      expect tasks.map_index(3, i => put_also(ann, site, i + 1, ["/{i}"]).status()) == [200; 3]
+    })
+
+    listed = ann.get("{site}/goals")
+    for i in 0..3 {
+      expect listed.json_at("goals.0.steps.{i}.also") == "[\"/{i}\"]"
+    }
   })
 }
 

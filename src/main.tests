@@ -13,7 +13,8 @@ import ./report { Grouping, Question }
 import ./source { Source }
 import ./visits { View }
 import ./scenes {
-  add_goal, add_server, add_site, log_in, post_views, set_clock, sign_up, view_of, with_server,
+  add_goal, add_server, add_site, log_in, post_views, put_also, set_clock, sign_up, view_of,
+  with_server,
 }
 import ./totals { Detail }
 
@@ -27,6 +28,10 @@ fn set_up_customer(name: Str) -> Customer {
   _ = post_views(server, [view_of("a", "01T08:00", "/{name}", "https://{name}-friend.example")])
   step = json.object().put("page", "/{name}").put("also", ["/{name}-moved"]).finish()
   _ = owner.post("{site}/goals", "\{\"name\":\"{name}-goal\",\"steps\":[{step}]}")
+  _ = owner.put(
+    "{site}/goals/{name}-goal/steps/1",
+    json.object().put("also", ["/{name}-new"]).finish(),
+  )
   (guest, former) = (sign_up("{name}-guest"), sign_up("{name}-former"))
   _ = invite(owner, site, guest.name)
   former_id = invite(owner, site, former.name)
@@ -35,7 +40,7 @@ fn set_up_customer(name: Str) -> Customer {
     refused: [
       (guest, "GET POST DELETE /sites/:site_id/keys/*"),
       (guest, "GET POST /sites/:site_id/guests"),
-      (guest, "POST DELETE /sites/:site_id/goals/*"),
+      (guest, "POST PUT DELETE /sites/:site_id/goals/*"),
     ],
     leavers: [
       (spare, spare.new_request("POST", "/logout", "")),
@@ -61,14 +66,21 @@ test "no sequence of requests breaks a rule" (seed: request_search.Seed) with sc
   request_search.run(with_server, seed, set_up_customer)
 }
 
+// two_worlds tries every word of a scene in each of this path's three places, in all combinations,
+// which only a small scene has time for. In the others, the outsiders send it themselves.
+const step_route = "PUT /sites/:site_id/goals/:name/steps/:number"
+
 test "nobody else can tell that Ann has a site" with scenarios {
-  two_worlds.run(with_server, worlds => {
+  two_worlds.run(with_server, except: [step_route], scene: worlds => {
     (ann, bo) = (set_up_customer("ann").people[0], set_up_customer("bo").people[0])
-    _ = worlds.secretly(
+    made = worlds.secretly(
       owner: ann,
       outsiders: [bo, anonymous()],
       () => ann.post("/sites", `{"domain":"secret.example"}`),
     )
+    for outsider in [bo, anonymous()] {
+      _ = put_also(outsider, "/sites/{made.text_at("id")}", 1, ["/a"])
+    }
   })
 }
 
@@ -76,7 +88,7 @@ test "nobody else can tell what traffic Ann's site has had, while its day is ope
     with scenarios {
   set_time_limit(5m)
   has_closed = each(false, true)
-  two_worlds.run(with_server, worlds => {
+  two_worlds.run(with_server, except: [step_route], scene: worlds => {
     (ann, bo, former) = (sign_up("ann"), sign_up("bo"), sign_up("former"))
 
     // Bo has a site with the same domain, and is a guest of another of Ann's.
@@ -86,6 +98,8 @@ test "nobody else can tell what traffic Ann's site has had, while its day is ope
     (her_server, his_server) = (add_server(ann, secret_site), add_server(bo, his_site))
     common = view_of("a", "01T08:00", "/common", "https://friend.example")
     _ = post_views(add_server(ann, shared_site), [common])
+    _ = add_goal(ann, secret_site, "buy", ["/common"])
+    _ = add_goal(bo, his_site, "buy", ["/common"])
 
     // Bo's server then sends one of the same views, under the same idempotency key.
     views = [common, view_of("b", "01T08:00", "/secret")]
@@ -99,6 +113,10 @@ test "nobody else can tell what traffic Ann's site has had, while its day is ope
 
     if has_closed { set_clock("03T00:00") }
     for site in [secret_site, shared_site, his_site] {
+      for outsider in [bo, his_server, former, anonymous()] {
+        _ = put_also(outsider, site, 1, ["/secret"])
+      }
+
       worlds.also_get(
         ["by=date", "by=page", "by=source&page=/common", "from=2028-01-01"].map(
           query => "{site}/report?{query}"
@@ -109,6 +127,7 @@ test "nobody else can tell what traffic Ann's site has had, while its day is ope
 }
 
 test "nobody else can tell that Ann's site has a goal" with scenarios {
+  set_time_limit(5m)
   two_worlds.run(with_server, worlds => {
     (ann, bo) = (sign_up("ann"), sign_up("bo"))
     (her_site, his_site) = (add_site(ann), add_site(bo))

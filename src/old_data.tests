@@ -2,7 +2,9 @@
 // 2 March 2027.
 import server/scenarios { kill, start }
 import ./main as server
-import ./scenes { add_server, buy_goal, log_in, post_views, rows_of, set_clock, total_of, view_of }
+import ./scenes {
+  add_server, buy_goal, log_in, post_views, put_also, rows_of, set_clock, total_of, view_of,
+}
 
 with scenarios
 
@@ -73,7 +75,7 @@ test "a goal counts from the day after the old views, whose own day still closes
   })
 }
 
-test "goals from before steps had other pages are listed and counted as they were" {
+test "goals from before steps had other pages are as they were, until a step is given some" {
   with_old_data(before_also, () => {
     ann = log_in("ann")
     rest = `"steps":[{"page":"/shop","below":true},{"page":"/cart","below":false},`
@@ -81,5 +83,7 @@ test "goals from before steps had other pages are listed and counted as they wer
     expect ann.get("{shop_site}/goals").json_at("goals")
       == `[{"name":"buy",` + rest + `,{"name":"copy",` + rest + "]"
     expect total_of(ann.get("{shop_site}/report?goal=buy")) == "13 4 0 ~4 [4, 4, 2] ~2"
+    expect put_also(ann, shop_site, 3, ["/order/done"]).status() == 200
+    expect total_of(ann.get("{shop_site}/report?goal=buy")) == "13 4 0 ~4 [4, 4, 3] ~3"
   })
 }

@@ -39,6 +39,11 @@ pub fn add_goal(owner: TestClient, site: Str, name: Str, pages: [Str]) -> Reply 
   owner.post("{site}/goals", "\{\"name\":{json.quote(name)},\"steps\":[{steps.join(",")}]}")
 }
 
+// Replaces the other pages of a step of the goal `buy`.
+pub fn put_also(owner: TestClient, site: Str, step: Int, pages: [Str]) -> Reply {
+  owner.put("{site}/goals/buy/steps/{step}", json.object().put("also", pages).finish())
+}
+
 // A view's JSON. `at` is a time in March 2027, such as "01T08:30".
 pub fn view_of(visitor: Str, at: Str, url: Str = "/", referrer: Str = "") -> Text {
   json.object()
