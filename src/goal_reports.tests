@@ -2,8 +2,10 @@
 import codec
 import tasks
 import server/scenarios {
-  Reply, TestClient, becomes_true, count_files_containing, kill, move_clock, start, wait,
+  Reply, TestClient, becomes_true, count_files_containing, kill, move_clock, set_disk_fault, start,
+  wait,
 }
+import server/scenarios_disk { disk_store_rows }
 import ./scenes {
   add_goal, add_server, add_site, buy_goal, post_views, put_also, rows_of, set_clock, sign_up,
   total_of, view_of, with_server,
@@ -263,6 +265,54 @@ test "a goal's figures are the same while its days close, and after, whatever fa
     kill()
     start([])
     shop.expect_two_days()
+  })
+}
+
+test "a step's new list leaves a closed day as it was, and an open one closes by it" {
+  set_time_limit(120s)
+  with_shop(shop => {
+    _ = shop.make_goal()
+    for day in ["01", "02"] {
+      shop.post_visit("a", ["/shop", "/cart", "/order/done"], "{day}T09")
+    }
+
+    // The change races with the closing of 1 March, and is sent again if a fault stops it.
+    var is_saved = false
+    simulate(() => {
+      move_clock(12h)
+      is_saved = put_also(shop.owner, shop.site, 3, ["/order/done"]).end is :status(200)
+      wait(3s)
+    })
+
+    expect is_saved or becomes_true(2m, () => {
+      put_also(shop.owner, shop.site, 3, ["/order/done"]).end is :status(200)
+    })
+
+    rows: List<Text> = ["2027-03-01 3 1 0 ~1 [1, 1, 0] ~0", "2027-03-02 3 1 0 ~1 [1, 1, 1] ~1"]
+    expect rows_of(shop.report("by=date")) == rows
+    move_clock(24h)
+    expect becomes_true(2m, () => shop.report("to=2027-03-02").json_at("is_final") == "true")
+    shop.set_also(3, [])
+    expect rows_of(shop.report("by=date")) == rows
+  })
+}
+
+test "a day that has yet to be counted keeps the steps that it closed with through a restart" {
+  with_shop(shop => {
+    _ = shop.make_goal()
+    shop.post(List.filled_by(1_000, n => view_of("v{n}", "01T09:00", "/store")))
+
+    // On a slow disk, the day's five steps of closing take long enough to be interrupted.
+    set_disk_fault(:slow(200ms))
+    move_clock(12h)
+    shop.set_also(1, ["/store"])
+    expect shop.report().json_at("total.reached") == "[0,0,0]"
+    kill()
+    set_disk_fault(:ok)
+    expect 0 < disk_store_rows("traffic.trails").size < 1_000
+    start([])
+    expect becomes_true(2m, () => disk_store_rows("traffic.trails").is_empty())
+    expect shop.report().json_at("total.reached") == "[0,0,0]"
   })
 }
 
