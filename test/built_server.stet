@@ -59,9 +59,16 @@ pub fn add_site(owner_name: Str = "ann") -> Site {
   Site { id, owner, sender }
 }
 
-pub data Step { page: Text, below: Bool = false }
+pub data Step { page: Text, below: Bool = false, also: List<Text> = [] }
 data Goal is Json { name: Text, steps: List<Step> }
 
 pub fn Site.add_goal(self, name: Str, take steps: List<Step>) {
   _ = @owner.post_json<Goal>("/sites/{@id}/goals", json.encode(Goal { name, steps }))
+}
+
+data StepChange is Json { also: List<Text> }
+
+pub fn Site.set_also(self, name: Str, step: Int, take also: List<Text>) {
+  call = web.Request { method: "PUT", body: :json(json.encode(StepChange { also })) }
+  _ = @owner.request("/sites/{@id}/goals/{name}/steps/{step}", call)
 }

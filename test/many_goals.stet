@@ -1,5 +1,5 @@
 // Sends a server with 1G an ordinary day of a million views, for a site with 20 goals, and asks for
-// their reports after a kill. Half of the goals are made after the views.
+// their reports after a kill. Half of the goals are made after the views, and one is then changed.
 import exec
 import json { Json }
 import ./built_server { Batch, Receipt, Site, Step, View }
@@ -65,5 +65,8 @@ fn main() {
     if report.rows.sum(row => row.conversions) != reached[4] { panic("the rows don't add up") }
   }
 
+  site.set_also("goal-0", 5, List.filled_by(4, i => "/thanks/{i + 1}"))
+  changed = site.owner.get_json<Report>("/sites/{site.id}/report?goal=goal-0&by=source")
+  if changed.total.conversions != 5 * reached[4] { panic("the other pages aren't counted") }
   built_server.stop(server)
 }
