@@ -31,6 +31,14 @@ pub fn Goal.steps_on(self, date: Date) -> read Steps { @closed_with.get(date) el
 // Replaces a step's other pages, for every day but those in `closed`.
 pub fn Goal.with_also(self, index: Size, also: Also, closed: [Date]) -> Goal {
   require index < @steps.size
+  claim result.id == @id and result.first_date == @first_date and result.steps.size == @steps.size
+  claim every at, step in @steps {
+    result.steps[at] == if at == index { Step { ..step, also } } else { step }
+  }
+
+  claim every date: Date {
+    result.steps_on(date) == if closed.has(date) { @steps_on(date) } else { result.steps }
+  }
 
   var closed_with = Map<Date, Steps>()
   for date in closed { closed_with[date] = @steps_on(date) }

@@ -48,6 +48,11 @@ pub fn Traffic.add_goal(edit self, key: GoalKey, take goal: Goal) {
 
 // Replaces a step's other pages, for the days that are still open. Returns the changed goal.
 pub fn Traffic.set_also(edit self, key: GoalKey, index: Size, also: Also, now: Moment) -> Goal {
+  claim identical(self, Traffic { ..old self, goals: @goals })
+  claim every other: GoalKey {
+    other == key or identical(@goals.row(other), (old @goals).row(other))
+  }
+
   goal = @goals.get(key) else panic("the caller found the goal")
   closing = @days_from(key.0, goal.first_date)
     .filter(((_, day)) => not day.is_open(now) and day.in_totals < day.views)
