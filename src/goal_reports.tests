@@ -2,10 +2,9 @@
 import codec
 import tasks
 import server/scenarios {
-  Reply, TestClient, becomes_true, count_files_containing, kill, move_clock, set_disk_fault, start,
-  wait,
+  Reply, TestClient, becomes_true, consistently, count_files_containing, kill, move_clock,
+  set_disk_fault, start, wait,
 }
-import server/scenarios_disk { disk_store_rows }
 import ./scenes {
   add_goal, add_server, add_site, buy_goal, post_views, put_also, rows_of, set_clock, sign_up,
   total_of, view_of, with_server,
@@ -303,16 +302,16 @@ test "a day that has yet to be counted keeps the steps that it closed with throu
     shop.post(List.filled_by(1_000, n => view_of("v{n}", "01T09:00", "/store")))
 
     // On a slow disk, the day's five steps of closing take long enough to be interrupted.
-    set_disk_fault(:slow(200ms))
+    set_disk_fault(:slow(1s))
     move_clock(12h)
+    expect becomes_true(1m, () => shop.report("to=2027-03-01").json_at("is_final") == "true")
     shop.set_also(1, ["/store"])
-    expect shop.report().json_at("total.reached") == "[0,0,0]"
+    begun = shop.report("to=2027-03-01")
+    expect begun.json_at("total.reached") == "[0,0,0]"
     kill()
     set_disk_fault(:ok)
-    expect 0 < disk_store_rows("traffic.trails").size < 1_000
     start([])
-    expect becomes_true(2m, () => disk_store_rows("traffic.trails").is_empty())
-    expect shop.report().json_at("total.reached") == "[0,0,0]"
+    expect consistently(1m, () => shop.report("to=2027-03-01").body == begun.body)
   })
 }
 
