@@ -1,5 +1,57 @@
 # Reviews
 
+## 7 January 2027, second review, at 2389a21
+All on the built server, with its clock moved by a wrapper. The program is the same as in the review
+below, so its two bugs still stand.
+
+### Bugs
+**1. A member whose name is an email address can never be invited.**
+- Input: join as `bo@example.com`, which gets 200. They can log in and add sites. Then have another
+  member post `{"name": "bo@example.com"}` to `/sites/ID/guests`.
+- Right: 201, and the guest sees the report. README.md says that the route "invites a member by `name`",
+  and NOTES.md that an invitation "takes effect at once". Neither rules out such a name.
+- Seen: 400, `name: must be a member's`, though joining with that name again gets 409. The member gets
+  404 for the report, and no route changes a name. It's the same for `bo@home`, with or without a join
+  code, and after a restart. `bo.smith` and `@bo` can be invited.
+
+**2. With the memory that README.md advises, a full site puts off everyone's views after a few days.**
+- Input: start with `STET_MEMORY=1G`, and give two members a site each, with no goals. Each day at noon,
+  post 63,000 views to the first, each with its own visitor, its own random page of 2,000 bytes and no
+  referrer. Move the clock on a day, let the day that's due finish closing, and repeat.
+- Right: every batch gets 200. Each day is within its quota, and only two are open. README.md's sum for
+  those is about 320 MB, well under half of memory, and it says to allow 1G for a site that fills its days.
+- Seen: the first three days were taken whole, and the first 507 came on the fourth. On each day from
+  the seventh to the twelfth, the site stopped at 52,000 to 61,000 views despite a minute of retries,
+  and the other member's site got 507 too. On the twelfth that lasted the 10 minutes that I watched,
+  while `/healthz` said ok. A restart cleared it.
+- With a million different pages of 120 bytes a day, days five to seven stopped at 896,000, 869,000 and
+  738,000 views. On the seventh, the other site was let in again a minute later. A million views a day
+  over the same 100,000 pages ran for nine days without stopping.
+
+### For the owner to decide
+- **A valid batch can get 500, which README.md doesn't tell senders about.** Each batch had a view of a
+  120-byte page from the same 1,000 visitors. From about the 430th, a few got 500 `unsure`, "it may have
+  been done", in three runs of four. A retry with the same idempotency key was counted once.
+- **Views without `at` lose their order within a batch.** One visitor's `/pricing` and then `/checkout`
+  gave the entry page `/checkout`. That follows NOTES.md's rule for ties, but README.md's examples leave
+  `at` out, and don't warn of it.
+- A misspelled report parameter, such as `gaol=buy`, is ignored, while a misspelled JSON field gets 400.
+- `web.facebook.com`, `de.linkedin.com`, `pinterest.de` and `outlook.office365.com` count as referrals.
+
+### Tried, and found right
+- Each data file missing, cut short, emptied or with a bit flipped, after a kill and after a clean stop.
+  The server refused to start, said `damaged`, or gave the right figures. The exception is a journal
+  whose last 200 bytes were cut after a kill, which lost its last view, as an unfinished write would.
+- Data behind a link, a second server on the same data, and a limit on file size while views were posted
+  and while a day closed. No view was lost or counted twice, nor by 32 overlapping posts of one key.
+- 4,500 views of random broken text, escapes and control characters. Filtering by each of the 3,400
+  rows' pages and sources gave that row's figures, before and after closing.
+- Deleting a site with 500,000 closed pages, which took under 30 s and didn't slow another site. Its
+  pages left the files within a day, as a small site's did through restarts.
+- Deleting an account with 100 sites, each with 100 guests, 100 keys and 20 of the largest goals.
+- Sixteen reports at once on a million pages. Most were put off, and another site's views weren't.
+- Odd member names, domains, time zones and report parameters.
+
 ## 7 January 2027, at 9a7c8da
 All on the built server, with its clock moved by a wrapper so that days really closed.
 
