@@ -21,6 +21,13 @@ const quiet_site = "/sites/204a6e55173d92d57e0e12970386cd92"
 const before_also = embed "../test/before_also/"
 const shop_site = "/sites/efaf2251aff6d99d9bcfde65f713a50e"
 
+// Ann's example.com has the goal `any`, and a view of a 300-byte page on 28 February, which has
+// closed. On 2 March it has another, and one of https://a;token=[REDACTED]. The member
+// bo@example.com has a site with the guests @bo and ann, and a visit from other.org;token=abc.
+const before_plain_names = embed "../test/before_plain_names/"
+const anns_site = "/sites/83d63e56e79012de4fdc213c36e80f75"
+const bos_site = "/sites/326327c87e957348685859fe7b0c1e9a"
+
 fn with_old_data(old_files: [(Str, [u8])], scene: fn()) {
   paths = old_files.map(((name, _)) => "data/{name}")
   var files = List<(Str, [u8])>()
@@ -85,5 +92,48 @@ test "goals from before steps had other pages are as they were, until a step is 
     expect total_of(ann.get("{shop_site}/report?goal=buy")) == "13 4 0 ~4 [4, 4, 2] ~2"
     expect put_also(ann, shop_site, 3, ["/order/done"]).status() == 200
     expect total_of(ann.get("{shop_site}/report?goal=buy")) == "13 4 0 ~4 [4, 4, 3] ~3"
+  })
+}
+
+test "members whose names have an @ keep their logins, sites and invitations" {
+  with_old_data(before_plain_names, () => {
+    for name in ["bo@example.com", "@bo", "ann"] {
+      expect total_of(log_in(name).get("{bos_site}/report")) == "1 1 1 ~1"
+    }
+
+    ann = log_in("ann")
+    expect log_in("bo@example.com").post("{bos_site}/keys", `{"label":"new"}`).status() == 201
+    expect ann.post("{anns_site}/guests", `{"name":"@bo"}`).status() == 201
+    expect log_in("@bo").get("{anns_site}/report").status() == 200
+  })
+}
+
+test "a saved name with an odd host stays, and a filter finds it" {
+  with_old_data(before_plain_names, () => {
+    ann = log_in("ann")
+    (source, page) = ("other.org;token=abc", "https://a;token=[REDACTED]")
+    for now in ["02T12:02", "04T00:00"] {
+      set_clock(now)
+      for filter in ["", "&source={source.percent_encode()}"] {
+        expect rows_of(ann.get("{bos_site}/report?by=source{filter}"))
+          == ["referral {source} 1 1 1 ~1"]
+      }
+
+      expect rows_of(ann.get("{anns_site}/report?by=page&page={page.percent_encode()}"))
+        == ["{page} 1 1 1 ~1"]
+    }
+  })
+}
+
+test "a long page has one row, whichever build closed its days" {
+  with_old_data(before_plain_names, () => {
+    (ann, page) = (log_in("ann"), "/".pad_end(300, 'a'))
+    for now in ["02T12:02", "04T00:00"] {
+      set_clock(now)
+      for query in ["by=page", "by=entry_page&page={page}", "by=page&page={page}&channel=direct"] {
+        expect rows_of(ann.get("{anns_site}/report?goal=any&{query}"))[0]
+          == "{page} 2 2 2 ~2 [2] ~2"
+      }
+    }
   })
 }
