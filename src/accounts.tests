@@ -59,3 +59,16 @@ test "an odd code gets 403, unless JOIN_CODE is unset" with scenarios {
     expect send("/join", "bob", code).status() == 200
   })
 }
+
+test "a name with an @ gets 400 and no account, after a wrong code's 403" with scenarios {
+  name = each("bo@example.com", "bo@home", "@bo")
+  with_server(() => {
+    refusal = send("/join", name)
+    expect refusal.status() == 400 and refusal.text_at("error") == "bad_name"
+    expect refusal.text_at("message").contains("@")
+    start(["JOIN_CODE=sesame-42"])
+    expect send("/join", name, `"wrong"`).status() == 403
+    expect send("/join", name, `"sesame-42"`).text_at("error") == "bad_name"
+    expect send("/login", name).status() == 401
+  })
+}

@@ -1,6 +1,6 @@
 // Tests that start the server on data folders that earlier builds wrote, each in a scene at noon on
 // 2 March 2027.
-import server/scenarios { kill, start }
+import server/scenarios { anonymous, kill, start }
 import ./main as server
 import ./scenes {
   add_server, buy_goal, log_in, post_views, put_also, rows_of, set_clock, total_of, view_of,
@@ -105,6 +105,21 @@ test "members whose names have an @ keep their logins, sites and invitations" {
     expect log_in("bo@example.com").post("{bos_site}/keys", `{"label":"new"}`).status() == 201
     expect ann.post("{anns_site}/guests", `{"name":"@bo"}`).status() == 201
     expect log_in("@bo").get("{anns_site}/report").status() == 200
+  })
+}
+
+test "joining as an email address, or inviting one, doesn't tell whether it's a member's" {
+  with_old_data(before_plain_names, () => {
+    joined = anonymous().post("/join", `{"name":"bo@example.com","password":"a long password"}`)
+    expect joined.status() == 400 and joined.text_at("error") == "bad_name"
+
+    ann = log_in("ann")
+    refusal = ann.post("{anns_site}/guests", `{"name":"bo@example.com"}`)
+    expect refusal.status() == 400 and refusal.contains("join under a name without")
+    for other in [`{"name":"nobody@example.com"}`, `{"name":"@nobody"}`] {
+      reply = ann.post("{anns_site}/guests", other)
+      expect reply.status() == 400 and reply.body == refusal.body
+    }
   })
 }
 
