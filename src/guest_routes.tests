@@ -1,5 +1,5 @@
 import json
-import server/scenarios { count_files_containing, wait }
+import server/scenarios { anonymous, as_user, count_files_containing, wait }
 import ./scenes { add_server, add_site, post_views, sign_up, total_of, view_of, with_server }
 
 with scenarios
@@ -80,4 +80,48 @@ test "a member who is flooded with invitations can list them all, a page at a ti
 
 fn paths_in(list: scenarios.Reply) -> List<Text> {
   json.parse(list.body).at("sites").items().map(site => "/sites/{site.at("id").text()}")
+}
+
+// A member's name may be matched without its case, or read as an address.
+const name_pieces: List<Text> = [
+  "bo",
+  "B",
+  "@",
+  "＠",
+  ".",
+  "x.org",
+  " ",
+  "+",
+  "%40",
+  "İ",
+  "ß",
+  "\u{301}",
+]
+
+type Picks = List<u8> where it.size <= 5
+
+test "whoever joins can be invited by the name that they joined with" (picks: Picks, tail: Text) {
+  name = picks.map(pick => name_pieces[pick % name_pieces.size]).join("") + each("", tail)
+  with_server(() => {
+    owner = sign_up("the-owner")
+    site = add_site(owner)
+    body = json.object().put("name", name).put("password", "a long password").finish()
+    joined = anonymous().post("/join", body)
+    invited = owner.post("{site}/guests", json.object().put("name", name).finish())
+    if joined.status() == 200 {
+      expect invited.status() == 201
+      expect as_user("guest").with_login(joined).get("{site}/report").status() == 200
+    } else {
+      expect joined.status() == 400 and invited.status() == 400
+    }
+  })
+}
+
+test "a name with a dot joins, is invited and sees the report" {
+  with_server(() => {
+    (ann, bo) = (sign_up("ann"), sign_up("bo.smith"))
+    site = add_site(ann)
+    expect ann.post("{site}/guests", `{"name":"bo.smith"}`).status() == 201
+    expect bo.get("{site}/report").status() == 200
+  })
 }
