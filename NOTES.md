@@ -27,6 +27,7 @@
 12. Making or deleting a goal changes no other figure.
 13. Only I can change a step, and doing so changes no other goal's figures, and no report without a
     goal.
+14. Anyone who joins can be invited by the name that they joined with.
 
 ## Other rules
 - A join code is compared exactly, with its case and spaces. A `code` that isn't text, or a body that
@@ -80,7 +81,7 @@
   every minute. Until then its first view may still be being saved.
 - A report that would take over a minute or 1 GiB is refused, so ask for fewer days.
 - An invitation needs no consent. It takes effect at once, and lasts until the guest is removed or
-  leaves. An owner can tell from it whether a name is a member's.
+  leaves. An owner can tell from it whether a name is a member's, unless it's an email address.
 - A stranger gets 404 for a site, and a guest gets 403 for what only the owner may do. For a new goal,
   those come before a 400, which comes before a 409. For a step's `also`, they come before the 404 for
   an unknown goal or step, which comes before a 400.

@@ -35,6 +35,11 @@ fn join(_: Anyone<NoLimit>, request: Request) -> Response {
     fail error.forbidden("Joining this server needs its code.", code: "bad_join_code")
   }
 
+  // Nobody checks that an email address is theirs, so no site could be shared with one.
+  if account.text_in(request, "name").has('@') {
+    fail error.bad_request("A name can't contain @.", code: "bad_name")
+  }
+
   members.sign_up_by_name(request, database)
 }
 

@@ -2,6 +2,7 @@
 import error
 import json { Json }
 import server/http { Created, Reply, Request, Response, SignedIn }
+import server/members { Member, Members }
 import server/verbs { Verbs }
 import ./access
 import ./state { Guest, database }
@@ -23,7 +24,7 @@ fn invite(
 ) -> Response {
   database.write(request, caller, (state, tx) => {
     owner = access.owner(state, caller, site_id)
-    member = error.check_field("name", tx.members.by_name(invitation.name), "must be a member's")
+    member = invitee(tx.members, invitation.name)
     key = (owner.site_id, member.id)
     if member.id == tx.user_id or state.guests.has(key) {
       fail error.conflict("They can already see this site.", code: "has_access")
@@ -32,6 +33,16 @@ fn invite(
     state.guests.insert(key, Guest { invited_at: tx.now })
     Created(GuestResponse { id: member.id, name: member.name, invited_at: tx.now }).respond()
   })
+}
+
+// Some members joined when a name could have an @. `by_name` finds "@bo", but no email address.
+fn invitee(all: Members, name: Str) -> Member {
+  found = all.by_name(name)
+  if name.has('@') {
+    return error.check_field("name", found, "has an @, so have them join under a name without one")
+  }
+
+  error.check_field("name", found, "must be a member's")
 }
 
 data GuestsResponse is Json { guests: List<GuestResponse> }
