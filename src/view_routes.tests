@@ -299,3 +299,34 @@ test "a server may send each view under its own key, and retry it for a day" {
 fn post_single(server: TestClient, i: Int) -> Reply {
   post_views(server.with_header("idempotency-key", "view-{i}"), [view_of("v{i}", "01T08:00")])
 }
+
+test "stray text in a host isn't kept, from a referrer or from an address" {
+  with_server(() => {
+    ann = sign_up("ann")
+    site = add_site(ann)
+    server = add_server(ann, site)
+    referrers = [
+      "https://other.org;token=abc",
+      "https://other.org&token=abc",
+      "https://other.org=abc",
+      "https://Other.org:8443/a;token=abc",
+      "https://my_host.org/",
+      "https://[2001:db8::1]/",
+      "android-app://com.google.android.gm/",
+    ]
+
+    views = referrers.map(referrer => view_of(referrer, "01T08:00", "/", referrer))
+    expect post_views(server, views).int_at("accepted") == 7
+    expect rows_of(ann.get("{site}/report?by=source")).map(row => copy row.cut_last('~').0) == [
+      "referral (unknown) 3 3 3 ",
+      "referral [2001:db8::1] 1 1 1 ",
+      "email gmail 1 1 1 ",
+      "referral my_host.org 1 1 1 ",
+      "referral other.org 1 1 1 ",
+    ]
+
+    urls = ["https://a;token=[REDACTED]", "/x"]
+    expect post_views(server, urls.map(url => view_of("a", "01T08:00", url))).body
+      == `{"accepted":1,"refused":[{"index":0,"reason":"bad_address"}]}`
+  })
+}
