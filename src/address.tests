@@ -33,6 +33,20 @@ test "what isn't a web address is refused" {
   expect page(address) fails :bad_address
 }
 
+test "an address is refused as bad unless every character of its host may be in one" {
+  for byte in 0..=255 {
+    mark = Char(u8(byte))
+    if mark is '/' | '?' | '#' | '@' { continue }  // These end a host, or a login before one.
+    address = "https://a{mark}b.example.com/x"
+    if mark is 'a'..='z' | 'A'..='Z' | '0'..='9' | '-' | '_' | '.' {
+      expect page(address) == address.lower_ascii()
+    } else {
+      expect page(address) fails :bad_address
+      expect page("https://other.org{mark}x/") fails :bad_address
+    }
+  }
+}
+
 test "only the cleaned name has to be short" {
   longest = "/" + "a".repeat(max_page_size - 1)
   expect page("{longest}?{"q".repeat(9_000)}") == longest

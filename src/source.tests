@@ -43,3 +43,23 @@ test "any view has a source, with a name that a filter can ask for" (tag: Text, 
   name = source_of("/?utm_source={tag}", each("", "https://") + referrer, "example.com").name
   expect 1 <= name.size <= max_name_size and source_name(name) == name
 }
+
+test "a referrer's host is its source only if every character of it may be in a host" {
+  for byte in 0..=255 {
+    mark = Char(u8(byte))
+    if mark is '/' | '?' | '#' | '@' { continue }  // These end a host, or a login before one.
+    is_allowed = mark is 'a'..='z' | 'A'..='Z' | '0'..='9' | '-' | '_' | '.'
+    for host in ["{mark}a.org", "a{mark}b.org", "other.org{mark}x"] {
+      expect classify("https://{host}/")
+        == "referral: {if is_allowed { host.lower_ascii() } else { "(unknown)" }}"
+    }
+
+    expect (classify("https://a{mark}b.example.com/") == "internal: (internal)") == is_allowed
+  }
+}
+
+test "only an IPv6 address may be in brackets" {
+  expect classify("https://[::FFFF:1.2.3.4]:80/") == "referral: [::ffff:1.2.3.4]"
+  host = each("[abc]", "[v1.secret]", "[::1%25secret]", "[::1;a=b]", "[::1]secret", "[1.2.3.4]")
+  expect classify("https://{host}/") == "referral: (unknown)"
+}
