@@ -38,11 +38,13 @@
   send other addresses for them.
 - The scheme, the port and `www.` make no difference to a page. One on a subdomain is named by its
   whole address, as in `https://blog.example.com/post`, and one on any other host is refused.
-- A host has to be in ASCII, so send an international name in its `xn--` form.
+- A host has to be in ASCII, so send an international name in its `xn--` form. A goal's pages have the
+  same rule for their hosts as a view's.
 - `utm_source` makes a view a campaign's, whatever its referrer. It's kept in lower case, up to 253
   bytes. Otherwise a source is a known site's name or the referrer's host, or else `(direct)`,
   `(internal)` or, if the referrer can't be read, `(unknown)`.
-- A source's name that was saved with a `?` or `;` in it stays, and `source=` finds it.
+- A source's name that was saved with a `?` or `;` in it stays, and `source=` finds it. So does a source
+  or a page that was saved with any other mark in its host, and `page=` finds such a page.
 - Midnight in the site's time zone ends a visit, and so does a pause of over 30 minutes. What follows
   is a new visit, usually from `(internal)`.
 - A bounce is a visit of exactly one view, so a page that's loaded twice isn't one.

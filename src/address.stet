@@ -9,15 +9,22 @@ const max_page_size = 2_048
 const plain_bytes =
   ascii_set("abcdefghijklmnopqrstuvwxyzABCDEFGHIJKLMNOPQRSTUVWXYZ0123456789-._~!$&'()*+,=:@")
 
+// The bytes that a host may have, once it's in lower case.
+const host_bytes = ascii_set("abcdefghijklmnopqrstuvwxyz0123456789-_.")
+
+// A URL's host may also have marks such as `;` and `=`, and so carry a token. Only a filter allows
+// those, to find a name that was saved with one.
+pub type Hosts = plain | with_marks
+
 pub type Unusable = bad_address | other_site | address_too_long
 
 // Returns the page's name, which is a path such as "/docs/intro", or on a subdomain an address such
 // as "https://blog.example.com/post". `address` is a whole URL, or a path on the site's domain.
-pub fn page_of(address: Str, domain: Str) -> Text {
+pub fn page_of(address: Str, domain: Str, hosts: Hosts = :plain) -> Text {
   bare = without_query(address.trim())
   var page = "", path = bare
   if not bare.starts_with("/") {
-    link = split(bare) else fail Unusable.bad_address
+    link = split(bare, hosts) else fail Unusable.bad_address
     if link.scheme is not "http" | "https" { fail Unusable.bad_address }
     if not is_within(link.host, domain) { fail Unusable.other_site }
     if link.host != domain { page = "https://{link.host}" }
@@ -33,16 +40,19 @@ pub fn page_of(address: Str, domain: Str) -> Text {
 pub data Link { scheme: Text, host: Text, path: Str }
 
 // Only the part before the path has to be well formed, since a visitor may type anything after it.
-pub fn split(address: Str) -> Link? {
+pub fn split(address: Str, hosts: Hosts = :plain) -> Link? {
   bare = without_query(address)
   (scheme, rest) = bare.cut_text("://")
   origin_size = scheme.size + "://".size + (try rest).find_or_end('/')
   origin = try url.parse(bare[..origin_size])
-  Link {
-    scheme: try origin.normalized_scheme(),
-    host: bare_host(try origin.normalized_host()),
-    path: bare[origin_size..],
-  }
+  host = bare_host(try origin.normalized_host())
+  if hosts is :plain and not is_plain(host) { return none }
+  Link { scheme: try origin.normalized_scheme(), host, path: bare[origin_size..] }
+}
+
+fn is_plain(host: Str) -> Bool {
+  if host.starts_with("[") { return Url.host_kind(host) is some(:v6(_, _)) }
+  host.bytes.all(byte => host_bytes.has(byte))
 }
 
 // Whether `host` is `domain` or one of its subdomains.

@@ -127,7 +127,7 @@ fn question_of(wanted: Wanted, site: Site, now: Moment, goal: Goal? = none) -> Q
   var question = Question { from, to, channel: wanted.channel, by: wanted.by, goal }
   question.source = wanted.source.map(name => source_name(name))
   if wanted.page is some(written) {
-    page: Text? = address.page_of(written, site.domain) catch _ { none }
+    page: Text? = address.page_of(written, site.domain, :with_marks) catch _ { none }
     question.page = error.check_field("page", page, "must be a path or an address on this site")
   }
 
