@@ -1,10 +1,7 @@
 # Notes
 
 ## Open questions about the spec
-- Should a step's new `also` reach days that have closed? The ticket has reports count by it "at once,
-  including visits already posted", but rules 3 and 4 leave a closed day as it is, with no visits to
-  count again. The rules win, so it reaches only open days. A move has to be followed within 24 hours
-  of its day's end, or that day's sales on the new page stay uncounted.
+None.
 
 ## What must always hold
 1. Every view that was accepted is counted once, in exactly one visit, even after a crash.
@@ -72,6 +69,8 @@
   goal, conversions come before either. A day with no matching views has no row. `bounce_rate` is null
   where there were no visits.
 - A step of `/` with `below` matches every page of the site's own host, and none on a subdomain.
+- A step's new `also` reaches only open days, so a move has to be followed within 24 hours of its day's
+  end, or that day's sales on the new page stay uncounted.
 - A day counts by the `also` lists that stood at its closing time, even if the server was down then or
   is still working through its visits. So one report may count its days by different lists.
 - A page in `also` is kept even if `below` already covers it, or another step has it. A null `also` is
