@@ -1,12 +1,12 @@
-// Sends the built server more views than its memory holds. Only closing a day frees that memory, so
-// there has to be room left for a step of closing. A script can't move the server's clock, so this
-// asks for a report that needs about as much.
+// Sends a small server a whole day's quota of views, from several senders at once. That's more than
+// it could keep in memory. It may put off a batch, but has to take it soon after with no day
+// closed, and still give a report.
 import exec
 import io
 import json
 import tasks
 import web
-import ./built_server { Batch, Report, Site, View }
+import ./built_server { Batch, Receipt, Report, Site, View }
 
 // The ways in which views can take up memory.
 type Shape = long_pages | long_trails | long_tags
@@ -30,33 +30,42 @@ fn batch_of(shape: Shape, name: Str, at: Moment) -> Batch {
   Batch { views }
 }
 
-// Returns false if the batch was put off, with nothing saved.
-fn post(site: Site, batch: Batch) -> Bool {
+// Returns none if the batch was put off, with nothing saved.
+fn post(site: Site, batch: Batch) -> Receipt? {
   sent = site.sender.send("/views", web.Request { method: "POST", body: :json(json.encode(batch)) })
-  match sent.status() {
-    some(200) => true
-    some(503 | 507) => false
+  match sent {
+    :response(reply) if reply.status == 200 => json.decode<Receipt>(reply.body)
+    :response(reply) if reply.status is 503 | 507 => none
     else => panic("a batch was neither saved nor put off")
   }
 }
 
-// Posts until three batches have been put off, and returns how many views were saved.
-fn fill(site: Site, shape: Shape, sender: Int) -> Int {
-  var saved = 0, put_off = 0
-  while put_off < 3 {
-    batch = batch_of(shape, "{sender}-{saved}", Clock.now())
-    if post(site, batch) { saved += batch.views.size } else { put_off += 1 }
+fn post_until_taken(site: Site, batch: Batch) -> Receipt {
+  for _ in 0..60 {
+    if post(site, batch) is some(receipt) { return receipt }
+    if tasks.sleep(500ms) is not :woke { break }
   }
 
-  saved
+  panic("views are put off for good")
+}
+
+// Posts until the day is full, and returns how many views were saved.
+fn fill(site: Site, shape: Shape, sender: Int, at: Moment) -> Int {
+  var saved = 0
+  loop {
+    receipt = post_until_taken(site, batch_of(shape, "{sender}-{saved}", at))
+    saved += receipt.accepted
+    if receipt.refused.any(each => each.reason != "day_full") { panic("a view was refused") }
+    if not receipt.refused.is_empty() { return saved }
+  }
 }
 
 fn main() {
   for shape in Shape.all {
     server = built_server.start([exec.EnvVar { name: "STET_MEMORY", value: "200M" }])
-    site = built_server.add_site()
-    saved = tasks.map_index(sender_count, sender => fill(site, shape, sender)).sum()
-    if not 25_000 <= saved < 1_000_000 { panic("memory didn't fill, or filled far too soon") }
+    (site, now) = (built_server.add_site(), Clock.now())
+    saved = tasks.map_index(sender_count, sender => fill(site, shape, sender, now)).sum()
+    if not 62_000 <= saved < 1_000_000 { panic("the day didn't fill, or filled too soon") }
 
     report = site.owner.get_json<Report>("/sites/{site.id}/report?by=page&limit=1000")
     if report.total.views != saved or report.rows.size != 1_000 { panic("views are lost") }
