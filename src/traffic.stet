@@ -18,8 +18,8 @@ import ./totals { Detail, TotalKey }
 import ./visits { Trail, View }
 
 // A view rewrites its visitor's whole trail, and a report reads every trail of an open day. The
-// quotas of views bound the time that each of those takes. The one of bytes keeps a site from
-// filling the memory that all of them share.
+// quotas of views bound the time that each of those takes. The one of bytes bounds the disk
+// that a day takes, and the memory for a report on it.
 pub data Quotas {
   views_per_day: Int = 1_000_000,
   views_per_visitor: Int = 1_000,
@@ -78,9 +78,10 @@ pub DiscardedIndexes is store.Indexes<Text, Discarded> {
   }
 }
 
+// A table that grows with a site's views has to be on disk, since all sites share the memory.
 pub type Traffic {
   days: store.Table<DayKey, Day, store.InMemory, DayIndexes> = store.Table(),
-  trails: store.Table<TrailKey, Trail> = store.Table(),
+  trails: store.Table<TrailKey, Trail, store.OnDisk> = store.Table(),
   totals: store.Table<TotalKey, Tally, store.OnDisk> = store.Table(),
   pub readonly discarded: store.Table<Text, Discarded, store.InMemory, DiscardedIndexes> =
     store.Table(),

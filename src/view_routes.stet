@@ -66,8 +66,8 @@ fn mend_text(body: [u8]) -> Text {
   json.make_strict(text, :null).into_text() else panic("it only replaced escapes")
 }
 
-// Open days are kept in memory, and only closing them frees it. The store would take views until
-// three quarters of it was used, which leaves too little for a step of closing to run.
+// Views wait in memory until the store has written them to its files. It would take more until
+// three quarters of memory was used, which leaves too little for a step of closing to run.
 fn has_room_for_views() -> Bool {
   limit = runtime.read(:memory_limit) else return true
   used = runtime.read(:memory_long_lived) else return true
