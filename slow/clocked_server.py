@@ -124,6 +124,9 @@ class Site:
         self.path = "/sites/" + self.call("/sites", {"domain": "example.com"}, self.token)[1]["id"]
         self.key = self.call(f"{self.path}/keys", {"label": "web"}, self.token)[1]["key"]
 
+    def add_goal(self, name, steps):
+        assert self.call(f"{self.path}/goals", {"name": name, "steps": steps}, self.token)[0] == 201
+
     def try_post(self, views):
         return self.call("/views", {"views": views}, self.key)
 

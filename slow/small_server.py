@@ -1,36 +1,66 @@
 #!/usr/bin/env python3
-"""Has a small server take as much of a day as it will, and then close it."""
+"""Has a small server take as much of a day as it will, and then close it, in each of the ways that
+closing can need memory. It takes about 10 minutes."""
+import itertools
 from datetime import timedelta
 from clocked_server import DAY, NOON, Site, random_page, running
 
-YESTERDAY = NOON - 1.5 * DAY
 
-
-def long_trail(visitor):
-    times = (YESTERDAY + timedelta(minutes=n) for n in range(1_000))
+def long_trail(visitor, start):
+    """One visit, which has the most views of the longest pages."""
+    times = (start + timedelta(minutes=n) for n in range(1_000))
     return [{"visitor": visitor, "url": random_page(2_040), "at": at.isoformat()} for at in times]
 
 
-def check(memory):
+def long_names(batch, start):
+    """Many visitors, each with a page and a source of their own that are as long as can be."""
+    urls = (f"{random_page(2_048)}?utm_source={random_page(253)}" for _ in range(1_000))
+    return [{"visitor": f"{batch}-{n}", "url": url, "at": start.isoformat()} for n, url in enumerate(urls)]
+
+
+def large_sketches(visitor, start):
+    """The most visits. Every visitor sees the same pages, so each total's sketch gets large."""
+    return [
+        {
+            "visitor": visitor,
+            "url": f"/{n:0400}?utm_source={n % 46}",
+            "at": (start + timedelta(minutes=31 * (n % 46), seconds=n // 46)).isoformat(),
+        }
+        for n in range(1_000)
+    ]
+
+
+def fill(site, batch_of, start):
+    accepted = 0
+    for batch in itertools.count():
+        status, receipt = site.try_post(batch_of(f"v{batch}", start))
+        assert status in (200, 507), receipt
+        accepted += receipt.get("accepted", 0)
+        if status == 507 or receipt["refused"]:
+            return accepted
+
+
+def check(memory, batch_of, days=1, goals=0, seconds=120):
     with running(memory) as server:
         busy, other = Site(server, "ann"), Site(server, "bo")
-        accepted = 0
-        while True:
-            status, receipt = busy.try_post(long_trail(f"v{accepted}"))
-            assert status in (200, 507), receipt
-            accepted += receipt.get("accepted", 0)
-            if status == 507 or receipt["refused"]:
-                break
+        for goal in range(goals):
+            busy.add_goal(f"g{goal}", [{"page": "/", "below": True}])
 
-        query = f"to={YESTERDAY.date()}"
-        before = busy.report(query)
-        assert before["total"]["views"] == accepted > 25_000
-        server.set_clock(YESTERDAY + 2 * DAY)
-        server.finish_closing(seconds=120)
-        other.post([{"visitor": "a", "url": "/"}])
-        assert busy.report(query) == {**before, "is_final": True}
-        print(f"ok: {memory} closed {accepted} views", flush=True)
+        for day in range(days):
+            yesterday = NOON + (day - 1.5) * DAY
+            accepted = fill(busy, batch_of, yesterday)
+            query = f"from={yesterday.date()}&to={yesterday.date()}&goal={'g0' if goals else ''}"
+            before = busy.report(query)
+            assert before["total"]["views"] == accepted > 25_000, accepted
+            server.set_clock(yesterday + 2 * DAY)
+            server.finish_closing(seconds)
+            other.post([{"visitor": "a", "url": "/"}])
+            assert busy.report(query) == {**before, "is_final": True}
+
+        print(f"ok: {memory} closed {batch_of.__name__}", flush=True)
 
 
-check("256M")
-check("200M")
+check("256M", long_trail)
+check("200M", long_trail, days=4)
+check("200M", long_names, days=4)
+check("200M", large_sketches, goals=20, seconds=900)

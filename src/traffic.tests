@@ -426,6 +426,20 @@ test "with 20 goals, a step of closing ends once it has 600 rows, and one of pur
   expect traffic.funnels.size() == 19 * 302 and traffic.funnels.count_under("g1") == 0
 }
 
+// The store reads a file's index whole, and that has a key for every few KB of rows.
+test "no total is saved under a long key, whatever its page and source" (
+  page_size: u16,
+  tag: Text,
+) {
+  page = "/".pad_end(each(page_size % 2_049, 2_048), 'a')
+  source = Source { channel: :campaign, name: tag.pad_end(253, 't').first_bytes(253) }
+  var traffic = Traffic()
+  _ = traffic.record("s", [Arrival { ..arrival(1), view: View { at: noon, page, source } }], noon)
+  traffic.close_some(("s", date))
+  keys = traffic.totals.all().keys()
+  expect keys.size == 4 and keys.all(key => key.3.size + key.4.size <= 512)
+}
+
 test "a funnel is found by the digest that it was saved under" {
   expect codec.hex(digest_of(("s", date, "page_and_source", "/shop", "hacker news", "social")))
     == "60fb430231cf2797a819c16799538df8d381a87708402db9c39a4fe031324be9"
