@@ -3,8 +3,9 @@
 //
 // An open day is a trail of visits for each visitor. Closing it moves those into its totals, a few
 // at a time. A report adds up both, so it's the same before, during and after.
-part traffic_goals
+part traffic_aliases, traffic_goals
 
+import codec
 import sha256
 import time { Date }
 import server/saved_state { Tx }
@@ -87,6 +88,7 @@ pub type Traffic {
     store.Table(),
   pub readonly goals: store.Table<GoalKey, Goal, store.InMemory, GoalIndexes> = store.Table(),
   funnels: store.Table<FunnelKey, Funnel, store.OnDisk> = store.Table(),
+  long_pages: store.Table<AliasKey, Text, store.OnDisk> = store.Table(),
 }
 
 pub Traffic is store.Tables { may edit }
@@ -206,9 +208,10 @@ pub fn Traffic.close_some(edit self, key: DayKey, step_size: Int = usual_step_si
 
   for trail_key in moved { @trails.remove(trail_key) }
   for total_key, tally in added {
-    var total = @totals.get(total_key) else Tally()
+    stored_key = @shorten(total_key)
+    var total = @totals.get(stored_key) else Tally()
     total.merge(tally)
-    @totals.put(total_key, total)
+    @totals.put(stored_key, total)
   }
 
   for funnel_key, funnel in funnels {
@@ -231,12 +234,14 @@ pub fn Traffic.discard(edit self, site_id: Str, now: Moment) {
 
 pub fn Traffic.purge_some(edit self, id: Str, step_size: Int = usual_step_size) {
   // List a new table here too.
-  Traffic { days: _, trails: _, totals: _, discarded: _, goals: _, funnels: _ } = self
+  Traffic { days: _, trails: _, totals: _, discarded: _, goals: _, funnels: _, long_pages: _ } =
+    self
 
   // The days go first, so that none is left trying to close without its trails.
   has_removed = not @days.remove_range(:under(id), step_size).is_empty()
     or not @trails.remove_range(:under(id), step_size).is_empty()
     or not @totals.remove_range(:under(id), step_size).is_empty()
+    or not @long_pages.remove_range(:under(id), step_size).is_empty()
     or not @funnels.remove_range(:under(id), step_size).is_empty()
   if has_removed {
     _ = @discarded.update(id, discarded => discarded.next_step_at += 1ms)
@@ -254,21 +259,32 @@ pub fn Traffic.each_trail(self, site_id: Str, date: Date, take_in: fn(u64, Trail
   for row in @trails.all().under((site_id, date)) { take_in(row.key().2, row.value()) }
 }
 
-// Reads a day's totals at one level of detail, for one page or for all.
+// Reads a day's totals at one level of detail, for one page or for all. Each comes with its stored
+// key and its page, if the detail has one.
 pub fn Traffic.each_total(
   self,
   site_id: Str,
   date: Date,
   detail: Detail,
   page: Str?,
-  take_in: fn(TotalKey, Tally),
+  take_in: fn(TotalKey, Str?, Tally),
 ) {
-  rows = match page {
-    some(name) => @totals.all().under((site_id, date, detail.name, name))
-    none => @totals.all().under((site_id, date, detail.name))
+  name = page else {
+    for row in @totals.all().under((site_id, date, detail.name)) {
+      key = row.key()
+      long_page = @long_page_of(key)
+      take_in(key, if long_page is some(whole) { whole } else { totals.page_in(key) }, row.value())
+    }
+
+    return
   }
 
-  for row in rows { take_in(row.key(), row.value()) }
+  // Totals from before there were aliases are under the page itself, and a day may have both kinds.
+  for spelling in Set.of([alias_of(name), name]) {
+    for row in @totals.all().under((site_id, date, detail.name, spelling)) {
+      take_in(row.key(), name, row.value())
+    }
+  }
 }
 
 // Whether `rule` is true of each site that has gained views since `before`.
@@ -295,11 +311,13 @@ fn Day.may_follow(self, was: Day) -> Bool {
 // The other rules for a change from `before` to this. They leave out discarded sites.
 pub fn Traffic.guard_rules(self, before: Traffic, edit tx: Tx) {
   // A new table needs rules too.
-  Traffic { days: _, trails: _, totals: _, discarded: _, goals: _, funnels: _ } = self
+  Traffic { days: _, trails: _, totals: _, discarded: _, goals: _, funnels: _, long_pages: _ } =
+    self
   @guard_days(before, edit tx)
   trails = @trail_changes(before)
   @guard_trails(before, trails, edit tx)
   @guard_totals(before, trails.removed, edit tx)
+  @guard_aliases(before, edit tx)
   @guard_goals(before, edit tx)
   @guard_funnels(before, trails.funnels, edit tx)
 }
@@ -382,7 +400,8 @@ fn Traffic.totals_gained_just(self, before: Traffic, gains: Map<TotalKey, Tally>
   _ = @totals.all_changes(before.totals, (key, old_total, new_total) => {
     if before.discarded.has(key.0) { return true }
     changed += 1
-    if gains.get(key) is some(gain) {
+    page = @long_page_of(key) else key.3
+    if key.3.size <= max_page_in_key and gains.get(with_page(key, page)) is some(gain) {
       var expected = old_total else Tally()
       expected.merge(gain)
       if new_total == expected { as_expected += 1 }

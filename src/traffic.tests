@@ -184,6 +184,12 @@ test "a day that has begun to close takes no view, even if the clock goes back" 
   expect traffic.record("s", [arrival(2)], noon) == [:day_closed]
 }
 
+fn long_page(n: Int) -> Text { "/".pad_end(300, 'a') + "{n}" }
+
+fn arrival_at(page: Str, visitor: u64) -> Arrival {
+  Arrival { ..arrival(visitor), view: View { ..arrival(visitor).view, page } }
+}
+
 type Few = Int where 0 <= it <= 2
 type Slot = Int where 0 <= it <= 9
 data Drawn { day: Few, slot: Slot, visitor: Few, page: Few, is_search: Bool, name: Few }
@@ -191,7 +197,7 @@ data Drawn { day: Few, slot: Slot, visitor: Few, page: Few, is_search: Bool, nam
 fn Drawn.arrival(self) -> Arrival {
   at = noon + 24h * @day + 15m * @slot
   source = Source { channel: if @is_search { :search } else { :social }, name: "n{@name}" }
-  view = View { at, page: "/{@page}", source }
+  view = View { at, page: if @page == 2 { "/2" } else { long_page(@page) }, source }
   Arrival { date: time.date(at), closes_at: at + 99h, visitor: u64(@visitor) << 60, view }
 }
 
@@ -201,7 +207,7 @@ fn all_answers(traffic: Traffic) -> List<Text> {
   for by in Grouping.all {
     for filters in 0..8 {
       var question = Question { from: date, to: Date.from_day_number(1), by }
-      if (filters & 1) != 0 { question.page = "/0" }
+      if (filters & 1) != 0 { question.page = long_page(0) }
       if (filters & 2) != 0 { question.source = "n0" }
       if (filters & 4) != 0 { question.channel = :search }
       answers.push(json.encode(report.answer(traffic, "s", question, offset: 0, limit: 99)))
@@ -237,7 +243,7 @@ fn any_page(id: Str) -> Goal {
 }
 
 fn Traffic.sizes(self) -> List<Int> {
-  [@days.size(), @trails.size(), @totals.size(), @goals.size(), @funnels.size()]
+  [@days.size(), @trails.size(), @totals.size(), @goals.size(), @funnels.size(), @long_pages.size()]
 }
 
 test "purging removes all of a site's rows, and no other site's" (drawn: List<Drawn>) {
@@ -438,6 +444,55 @@ test "no total is saved under a long key, whatever its page and source" (
   traffic.close_some(("s", date))
   keys = traffic.totals.all().keys()
   expect keys.size == 4 and keys.all(key => key.3.size + key.4.size <= 512)
+}
+
+test "a page is found by the alias that it was saved under" {
+  expect alias_of("/".pad_end(256, 'a')) == "/".pad_end(256, 'a')
+  expect alias_of("/".pad_end(257, 'a'))
+    == "#c3f7e0325bf5e1c10bbeafaa2f6fa860a3aac481cf028a857a61f577c7e2d681"
+}
+
+test "the rules refuse to change or lose an alias's page, or to save a total under a long one" {
+  page = long_page(0)
+  key: AliasKey = ("s", date, alias_of(page))
+  var open = Traffic()
+  _ = open.record("s", [arrival_at(page, 1)], noon)
+  var closed = copy open
+  closed.close_some(("s", date))
+  expect broken_rule_after(closed, noon, after => after.long_pages.put(key, long_page(1)))
+    .contains("its own page")
+  expect broken_rule_after(closed, noon, after => after.long_pages.remove(key))
+    .contains("its own page")
+  expect broken_rule_after(open, closing_time, after => {
+    after.close_some(("s", date))
+    after.spell_out_totals()
+  }).contains("totals change only")
+}
+
+// Saves the totals and the funnels of the goal "g" as they were before there were aliases.
+fn Traffic.spell_out_totals(edit self) {
+  for (key, tally) in @totals.all().to_list() {
+    whole = with_page(key, @long_page_of(key) else continue)
+    @totals.remove(key)
+    @totals.put(whole, tally)
+    funnel = @funnels.get(("g", date, digest_of(key))) else continue
+    @funnels.remove(("g", date, digest_of(key)))
+    @funnels.put(("g", date, digest_of(whole)), funnel)
+  }
+}
+
+test "a day that began to close before there were aliases keeps its figures as it finishes" {
+  var traffic = Traffic()
+  traffic.add_goal(("s", "any"), any_page("g"))
+  _ = traffic.record("s", [1, 2, 3].map(n => arrival_at(long_page(0), u64(n) << 60)), noon)
+  page: Text? = each(none, long_page(0))
+  question = Question { from: date, to: date, page, by: :page, goal: any_page("g") }
+  answer = json.encode(report.answer(traffic, "s", question, offset: 0, limit: 9))
+  traffic.close_some(("s", date), step_size: 1)
+  traffic.spell_out_totals()
+  expect broken_rule_after(traffic, closing_time, after => after.close_some(("s", date))) == ""
+  traffic.close_some(("s", date))
+  expect json.encode(report.answer(traffic, "s", question, offset: 0, limit: 9)) == answer
 }
 
 test "a funnel is found by the digest that it was saved under" {

@@ -6,9 +6,7 @@ part of traffic
 
 pub type GoalKey = (Text, Text)  // the site's id, and the goal's name
 
-// The goal's id, the date, and a digest of the total that the funnel goes with. With 20 goals, keys
-// that spelled out long pages would fill the disk, and leave a small server no memory to close a
-// day.
+// The goal's id, the date, and a digest of the stored key of the total that the funnel goes with.
 type FunnelKey = (Text, Date, Digest)
 type Digest = [u8; 32]
 
@@ -88,7 +86,8 @@ fn Traffic.count_for_goals(
       if reached == 0 { continue }
       if digests.is_empty() {
         View { page, source, .. } = visit.entry
-        digests = Detail.all.map(detail => digest_of(detail.key(site_id, date, page, source)))
+        alias = alias_of(page)
+        digests = Detail.all.map(detail => digest_of(detail.key(site_id, date, alias, source)))
       }
 
       for digest in digests {
@@ -105,7 +104,7 @@ fn merged(take stored: Funnel?, gain: Funnel) -> Funnel {
   funnel
 }
 
-// How far the visits in one of the site's totals got, or none if none reached the first step.
+// How far the visits got in the total with this stored key, or none if none reached the first step.
 pub fn Traffic.funnel_of(self, goal: Goal, total: TotalKey) -> Funnel? {
   @funnels.get((goal.id, total.1, digest_of(total)))
 }
