@@ -432,6 +432,32 @@ test "with 20 goals, a step of closing ends once it has 600 rows, and one of pur
   expect traffic.funnels.size() == 19 * 302 and traffic.funnels.count_under("g1") == 0
 }
 
+type VisitCount = Int where 1 <= it <= 46
+type GoalCount = Int where 0 <= it <= 20
+
+test "a step of closing is small, however much one visitor did" (
+  visits: VisitCount,
+  goals: GoalCount,
+) {
+  set_time_limit(120s)
+  var traffic = Traffic()
+  for n in 0..goals { traffic.add_goal(("s", "{n}"), any_page("g{n}")) }
+  arrivals = List.filled_by(400, n => {
+    source = Source { channel: :campaign, name: "{n}" }
+    view = View { at: Moment.epoch() + 31m * (n % visits), page: "/{n}", source }
+    Arrival { ..arrival(1), view }
+  })
+
+  _ = traffic.record("s", arrivals, noon)
+  while traffic.trails.size() > 0 {
+    before = traffic.totals.size() + traffic.funnels.size()
+    traffic.close_some(("s", date))
+
+    // The last view adds up to four totals, and as many funnels for each goal.
+    expect traffic.totals.size() + traffic.funnels.size() - before < 600 + 84
+  }
+}
+
 // The store reads a file's index whole, and that has a key for every few KB of rows.
 test "no total is saved under a long key, whatever its page and source" (
   page_size: u16,
