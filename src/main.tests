@@ -203,7 +203,7 @@ fn long_page(n: Int) -> Text { "/{n}".pad_end(2_000, 'a') }
 
 fn State.views_in_trails(self) -> Int {
   var views = 0
-  @traffic.each_trail("s", date, (_, trail) => views += trail.view_count())
+  @traffic.each_trail("s", date, (_, left) => views += left.size)
   views
 }
 

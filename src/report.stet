@@ -142,8 +142,8 @@ fn each_piece(traffic: Traffic, site_id: Str, question: Question, take_in: fn(Pi
       }
     })
 
-    traffic.each_trail(site_id, date, (visitor, trail) => {
-      for view in trail.counted_views() {
+    traffic.each_trail(site_id, date, (visitor, views) => {
+      for view in views {
         piece = Piece {
           date,
           page: view.page,
@@ -151,16 +151,13 @@ fn each_piece(traffic: Traffic, site_id: Str, question: Question, take_in: fn(Pi
           amount: :view(visitor, view.part),
         }
 
-        if question.keeps(piece) { take_in(piece) }
-      }
-
-      goal = question.goal else return
-      for visit in trail.visits {
-        var funnel = Funnel(goal.steps)
-        funnel.count(visitor, steps_reached(goal.steps_on(date), visit.timed_views()))
-        entry = visit.entry
-        piece = Piece { date, page: entry.page, source: entry.source, amount: :funnel(funnel) }
-        if question.keeps(piece) { take_in(piece) }
+        if not question.keeps(piece) { continue }
+        take_in(piece)
+        if question.goal is some(goal) and view.part is not :later {
+          var funnel = Funnel(goal.steps)
+          funnel.count(visitor, steps_reached(goal.steps_on(date), view.visit.timed_views()))
+          take_in(Piece { ..piece, amount: :funnel(funnel) })
+        }
       }
     })
   }

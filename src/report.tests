@@ -26,7 +26,7 @@ type Quarter = Int where -4 <= it <= 4
 // A view within an hour of the last midnight, or the one before.
 data Drawn { visitor: Few, page: Few, origin: Origin, is_late: Bool, quarter_hours: Quarter }
 type Batch = List<Drawn> where it.size <= 12
-type Step = post(SiteId, Batch) | wait_12_hours | close_one_visitor
+type Step = post(SiteId, Batch) | wait_12_hours | close_some(Few)
 type Steps = List<Step> where it.size <= 20
 
 data Seen { site: SiteId, visitor: Int, minute: Int, page: Text, origin: Origin }
@@ -232,7 +232,7 @@ fn take_step(edit traffic: Traffic, edit views: List<Seen>, edit now: Int, step:
   match step {
     :post(site, batch) => post(edit traffic, edit views, site, batch, now)
     :wait_12_hours => now += 720
-    :close_one_visitor => close_one_visitor(edit traffic, now)
+    :close_some(size) => close_some(edit traffic, now, step_size: 1 + 3 * size)
   }
 }
 
@@ -252,11 +252,11 @@ fn post(edit traffic: Traffic, edit views: List<Seen>, site: SiteId, batch: [Dra
 }
 
 // Takes a step for each day that's due, as the server's job does.
-fn close_one_visitor(edit traffic: Traffic, now: Int) {
+fn close_some(edit traffic: Traffic, now: Int, step_size: Int) {
   for site in SiteId.all {
     for key, day in traffic.days_between(site.name, date_at(0), date_at(99)) {
       if day.closes_at <= moment_at(now) and day.in_totals < day.views {
-        traffic.close_some(key, step_size: 1)
+        traffic.close_some(key, step_size)
       }
     }
   }

@@ -277,3 +277,25 @@ test "a message spells a date as a report does" {
     expect "{in_sentence(date)}" == "{date}"
   }
 }
+
+test "a visitor's day that takes several steps to close keeps its figures, whatever fails" {
+  set_time_limit(120s)
+  with_server(() => {
+    ann = sign_up("ann")
+    site = add_site(ann)
+    _ = scenes.add_goal(ann, site, "buy", ["/0", "/2"])
+    views = List.filled_by(450, i => view_of("a", "01T0{i / 150}:00", "/{i % 3}"))
+    expect post_views(add_server(ann, site), views).int_at("accepted") == 450
+    path = "{site}/report?to=2027-03-01&by=page&goal=buy"
+    before = rows_of(ann.get(path))
+    expect before[0] == "/0 150 3 0 ~1 [3, 3] ~1"
+    simulate(() => {
+      move_clock(48h)
+      wait(3s)
+    })
+
+    expect rows_of(ann.get(path)) == before
+    wait(2m)
+    expect ann.get(path).json_at("is_final") == "true" and rows_of(ann.get(path)) == before
+  })
+}

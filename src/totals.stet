@@ -4,7 +4,7 @@ import time { Date }
 import ./sketch { Register }
 import ./source { Channel, Source }
 import ./tally { Tally }
-import ./visits { CountedView, Part, Trail }
+import ./visits { CountedView, Part }
 
 // A case's name is part of the stored keys, so don't rename one.
 pub table Detail  | has_page: Bool | has_source: Bool {
@@ -31,42 +31,41 @@ pub fn Detail.key(self, site_id: Str, date: Date, page: Str, source: Source) -> 
   (site_id, date, @name, if @has_page { page } else { "" }, name, channel)
 }
 
-pub fn add_trail(
+pub fn add_views(
   edit totals: Map<TotalKey, Tally>,
   site_id: Str,
   date: Date,
   visitor: u64,
-  trail: Trail,
+  views: [CountedView],
 ) {
   claim every key: TotalKey {
     (totals.get(key)?.views else 0)
       == ((old totals).get(key)?.views else 0)
-        + trail.counted_views().count(view => is_about(key, site_id, date, view))
+        + views.count(view => is_about(key, site_id, date, view))
   }
 
   claim every key: TotalKey {
     (totals.get(key)?.visits else 0)
-      == ((old totals).get(key)?.visits else 0) + trail.counted_views()
-        .count(view => is_about(key, site_id, date, view) and view.part != :later)
+      == ((old totals).get(key)?.visits else 0)
+        + views.count(view => is_about(key, site_id, date, view) and view.part != :later)
   }
 
   claim every key: TotalKey {
     (totals.get(key)?.bounces else 0)
-      == ((old totals).get(key)?.bounces else 0) + trail.counted_views()
-        .count(view => is_about(key, site_id, date, view) and view.part == :bounce)
+      == ((old totals).get(key)?.bounces else 0)
+        + views.count(view => is_about(key, site_id, date, view) and view.part == :bounce)
   }
 
   // A total's sketch gains this visitor if one of their views is in it, and otherwise nothing.
   claim every key: TotalKey, register: Register {
     rank_in(totals.get(key), register)
-      == if trail.counted_views().any(view => is_about(key, site_id, date, view)) {
+      == if views.any(view => is_about(key, site_id, date, view)) {
         max(rank_in((old totals).get(key), register), sketch.rank_from(visitor, register))
       } else {
         rank_in((old totals).get(key), register)
       }
   }
 
-  views = trail.counted_views()
   for at, view in views {
     invariant every key: TotalKey {
       (totals.get(key)?.views else 0)

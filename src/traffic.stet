@@ -16,7 +16,7 @@ import ./goal { Also, Goal, steps_reached }
 import ./intake { Arrival, Refusal }
 import ./tally { Tally }
 import ./totals { Detail, TotalKey }
-import ./visits { Trail, View }
+import ./visits { CountedView, Trail, View }
 
 // A view rewrites its visitor's whole trail, and a report reads every trail of an open day. The
 // quotas of views bound the time that each of those takes. The one of bytes bounds the disk
@@ -34,7 +34,7 @@ pub type TrailKey = (Text, Date, u64)  // and a visitor's hash
 // Larger steps of long pages can also run a nearly full server out of memory.
 const usual_step_size = 200
 
-// A day on which a site had views. `in_totals` of them have left its trails.
+// A day on which a site had views. `in_totals` of them have moved into its totals.
 pub data Day {
   views: Size = 0,
   closes_at: Moment,
@@ -42,7 +42,16 @@ pub data Day {
   closing_steps: Size = 0,
   bytes: Size = 0,  // This leaves out views that were saved before there was a quota of bytes.
   has_times: Bool = false,  // This is false if it has views from before there were goals.
+  partway: Partway? = none,
 } where in_totals <= views
+
+// A trail that closing has begun on. Its first `views` counted views are in the totals already, but
+// it stays as it is until they all are, since a goal needs the whole of a visit.
+pub data Partway { visitor: u64, views: Size }
+
+fn Day.moved_from(self, visitor: u64) -> Size {
+  if @partway is some(begun) and begun.visitor == visitor { begun.views } else { 0 }
+}
 
 // A day that has begun to close stays closed, even if the clock is set back.
 pub fn Day.is_open(self, now: Moment) -> Bool { @closing_steps == 0 and now < @closes_at }
@@ -190,40 +199,65 @@ fn admit(edit day: Day, edit trail: Trail, view: View, now: Moment, quotas: Quot
 
 pub fn Traffic.closing_times(self) -> store.Times<DayKey> { @days.times(it => it.closing) }
 
-// Moves some of a day's trails into its totals. The day is due again if any are left.
+// Moves some of a day's views into its totals. The day is due again if any are left.
 pub fn Traffic.close_some(edit self, key: DayKey, step_size: Int = usual_step_size) {
-  (site_id, date) = key
-  var added = Map<TotalKey, Tally>(), moved = List<TrailKey>(), views = 0
-  var funnels = Map<FunnelKey, Funnel>()
-  for row in @trails.all().under((site_id, date)) {
+  day = @days.get(key) else panic("a day that's due is there")
+  var gains = Gains {}, emptied = List<TrailKey>(), partway: Partway? = none
+  for row in @trails.all().under(key) {
     (trail_key, trail) = (row.key(), row.value())
-    totals.add_trail(edit added, site_id, date, trail_key.2, trail)
-    @count_for_goals(edit funnels, trail_key, trail)
-    moved.push(trail_key)
-    views += trail.view_count()
+    views = trail.counted_views()
+    var moved = day.moved_from(trail_key.2)
+    while moved < views.size and not gains.fill_step(step_size) {
+      @count(edit gains, trail_key, views[moved..moved + 1])
+      moved += 1
+    }
 
-    // A view can need three totals of its own. Goals multiply those, so they shorten the step.
-    if views >= step_size or added.size + funnels.size >= 3 * step_size { break }
+    if moved < views.size {
+      partway = Partway { visitor: trail_key.2, views: moved }
+    } else {
+      emptied.push(trail_key)
+    }
+
+    if gains.fill_step(step_size) { break }
   }
 
-  for trail_key in moved { @trails.remove(trail_key) }
-  for total_key, tally in added {
+  for trail_key in emptied { @trails.remove(trail_key) }
+  for total_key, tally in gains.totals {
     stored_key = @shorten(total_key)
     var total = @totals.get(stored_key) else Tally()
     total.merge(tally)
     @totals.put(stored_key, total)
   }
 
-  for funnel_key, funnel in funnels {
+  for funnel_key, funnel in gains.funnels {
     @funnels.put(funnel_key, merged(@funnels.get(funnel_key), funnel))
   }
 
-  day = @days.get(key) else panic("a day that's due is there")
   @days.put(key, Day {
     ..day,
-    in_totals: day.in_totals + views,
+    in_totals: day.in_totals + gains.views,
     closing_steps: day.closing_steps + 1,
+    partway,
   })
+}
+
+// What some views add to the stored figures, as they leave their trails.
+data Gains {
+  views: Size = 0,
+  totals: Map<TotalKey, Tally> = Map(),
+  funnels: Map<FunnelKey, Funnel> = Map(),
+}
+
+// A view can need three totals of its own. Goals multiply those, so they shorten the step.
+fn Gains.fill_step(self, step_size: Int) -> Bool {
+  @views >= step_size or @totals.size + @funnels.size >= 3 * step_size
+}
+
+fn Traffic.count(self, edit gains: Gains, key: TrailKey, views: [CountedView]) {
+  (site_id, date, visitor) = key
+  gains.views += views.size
+  totals.add_views(edit gains.totals, site_id, date, visitor, views)
+  @count_for_goals(edit gains.funnels, key, views)
 }
 
 // Has `purge_some` remove a deleted site's traffic, which may be too much for one change.
@@ -255,8 +289,13 @@ pub fn Traffic.days_between(self, site_id: Str, from: Date, to: Date) -> Map<Day
   @days.all().from((site_id, from)).through((site_id, to)).to_map()
 }
 
-pub fn Traffic.each_trail(self, site_id: Str, date: Date, take_in: fn(u64, Trail)) {
-  for row in @trails.all().under((site_id, date)) { take_in(row.key().2, row.value()) }
+// Gives each visitor's views that aren't in the day's totals yet.
+pub fn Traffic.each_trail(self, site_id: Str, date: Date, take_in: fn(u64, [CountedView])) {
+  day = @days.get((site_id, date))
+  for row in @trails.all().under((site_id, date)) {
+    (visitor, trail) = (row.key().2, row.value())
+    take_in(visitor, trail.counted_views()[(day?.moved_from(visitor) else 0)..])
+  }
 }
 
 // Reads a day's totals at one level of detail, for one page or for all. Each comes with its stored
@@ -316,10 +355,10 @@ pub fn Traffic.guard_rules(self, before: Traffic, edit tx: Tx) {
   @guard_days(before, edit tx)
   trails = @trail_changes(before)
   @guard_trails(before, trails, edit tx)
-  @guard_totals(before, trails.removed, edit tx)
+  @guard_totals(before, trails.moved.totals, edit tx)
   @guard_aliases(before, edit tx)
   @guard_goals(before, edit tx)
-  @guard_funnels(before, trails.funnels, edit tx)
+  @guard_funnels(before, trails.moved.funnels, edit tx)
 }
 
 fn Traffic.guard_days(self, before: Traffic, edit tx: Tx) {
@@ -344,16 +383,21 @@ fn Traffic.guard_days(self, before: Traffic, edit tx: Tx) {
 fn Traffic.guard_trails(self, before: Traffic, trails: TrailChanges, edit tx: Tx) {
   tx.guard_rule(
     "each of a day's views is in one of its visits, or else in its totals",
-    trails.growth == @day_growth(before, day => day.views - day.in_totals),
+    trails.growth
+      == @day_growth(before, day => day.views - day.in_totals + (day.partway?.views else 0)),
   )
 
   // So a closed day's trails can only be removed, and none is left empty to keep a visitor's hash.
   tx.guard_rule("a trail is saved only when it gains views", trails.all_saved_grew)
+  tx.guard_rule(
+    "closing only goes forward through a trail that's there",
+    trails.partway_is_in_trail,
+  )
 }
 
-fn Traffic.guard_totals(self, before: Traffic, removed: Map<TotalKey, Tally>, edit tx: Tx) {
+fn Traffic.guard_totals(self, before: Traffic, moved: Map<TotalKey, Tally>, edit tx: Tx) {
   var taken = Map<DayKey, Int>()
-  for key, tally in removed {
+  for key, tally in moved {
     if totals.is_whole_day(key) { taken[(key.0, key.1)] = tally.views }
   }
 
@@ -362,17 +406,17 @@ fn Traffic.guard_totals(self, before: Traffic, removed: Map<TotalKey, Tally>, ed
     taken == @day_growth(before, day => day.in_totals),
   )
   tx.guard_rule(
-    "a day's totals change only by what its removed trails held, in every count and sketch",
-    @totals_gained_just(before, removed),
+    "a day's totals change only by the views that left its trails, in every count and sketch",
+    @totals_gained_just(before, moved),
   )
 }
 
 // What a change did to the trails. The rules share this, since each pass over them takes time.
 data TrailChanges {
-  growth: Map<DayKey, Int> = Map(),         // in views, for each day on which it wasn't 0
-  removed: Map<TotalKey, Tally> = Map(),    // the figures of the trails that are gone
-  funnels: Map<FunnelKey, Funnel> = Map(),  // and how far their visits got
+  growth: Map<DayKey, Int> = Map(),  // in views, for each day on which it wasn't 0
+  moved: Gains = Gains {},           // the figures of the views that left them
   all_saved_grew: Bool = true,
+  partway_is_in_trail: Bool = true,
 }
 
 fn Traffic.trail_changes(self, before: Traffic) -> TrailChanges {
@@ -383,15 +427,33 @@ fn Traffic.trail_changes(self, before: Traffic) -> TrailChanges {
     if new_trail is not none {
       if gained <= 0 { changes.all_saved_grew = false }
     } else if old_trail is some(trail) and not before.discarded.has(site_id) {
-      totals.add_trail(edit changes.removed, site_id, date, visitor, trail)
-      before.count_for_goals(edit changes.funnels, (site_id, date, visitor), trail)
+      before.count_up_to(edit changes.moved, (site_id, date, visitor), trail, trail.view_count())
     }
 
     true
   })
 
+  changes.partway_is_in_trail = @days.all_changes(before.days, ((site_id, date), _, day) => {
+    if before.discarded.has(site_id) { return true }
+    begun = day?.partway else return true
+    key: TrailKey = (site_id, date, begun.visitor)
+    trail = @trails.get(key) else return false
+    if not before.moved_from(key) <= begun.views < trail.view_count() { return false }
+    before.count_up_to(edit changes.moved, key, trail, begun.views)
+    true
+  })
+
   changes.growth.retain(((site_id, _), gained) => gained != 0 and not before.discarded.has(site_id))
   changes
+}
+
+fn Traffic.moved_from(self, key: TrailKey) -> Size {
+  @days.get((key.0, key.1))?.moved_from(key.2) else 0
+}
+
+// Counts those of a trail's first `end` views that aren't in the totals yet.
+fn Traffic.count_up_to(self, edit gains: Gains, key: TrailKey, trail: Trail, end: Int) {
+  @count(edit gains, key, trail.counted_views()[@moved_from(key)..end])
 }
 
 // Whether each of these tallies was merged into its total, and no other total changed.

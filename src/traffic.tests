@@ -176,6 +176,35 @@ test "the rules refuse to edit a closed day's trail, or to give it to another vi
   }).contains(if visitor == 2 { "only when it gains views" } else { "totals change only" })
 }
 
+test "the rules refuse a closing that loses its place in a trail" {
+  var traffic = Traffic()
+  _ = traffic.record("s", List.filled(4, arrival(1)) + List.filled(4, arrival(2)), noon)
+  traffic.close_some(("s", date), step_size: 2)
+  right = Partway { visitor: 1, views: 3 }
+  partway: Partway? = each(
+    right,
+    none,
+    Partway { visitor: each(2, 3), views: each(1, 3) },
+    Partway { visitor: 1, views: each(1, 2, 4, 5) },
+  )
+
+  rule = broken_rule_after(traffic, closing_time, after => {
+    after.close_some(("s", date), step_size: 1)
+    after.edit_day(day => day.partway = partway)
+  })
+
+  expect rule.is_empty() == (partway == right)
+}
+
+test "a deleted site's day may take a step of closing before it's purged" {
+  var traffic = Traffic()
+  _ = traffic.record("s", List.filled(4, arrival(1)), noon)
+  traffic.discard("s", noon)
+  step_size = each(1, 4)
+  expect broken_rule_after(traffic, closing_time, after => after.close_some(("s", date), step_size))
+    == ""
+}
+
 test "a day that has begun to close takes no view, even if the clock goes back" {
   var traffic = Traffic()
   _ = traffic.record("s", [arrival(1), arrival(2)], noon)

@@ -69,25 +69,26 @@ pub fn Traffic.delete_goal(edit self, key: GoalKey, now: Moment) -> Bool {
   true
 }
 
-// Counts a trail's visits for each goal that covers its day, under their entry pages and sources.
+// Counts the visits that begin with these views, for each goal that covers their day, under their
+// entry pages and sources.
 fn Traffic.count_for_goals(
   self,
   edit funnels: Map<FunnelKey, Funnel>,
   key: TrailKey,
-  trail: Trail,
+  views: [CountedView],
 ) {
   (site_id, date, visitor) = key
-  for visit in trail.visits {
+  for view in views {
+    if view.part is :later { continue }
     var digests = List<Digest>()  // The goals share these, and many visits need none.
     for row in @goals.all().under(site_id) {
       goal = row.value()
       if date < goal.first_date { continue }
-      reached = steps_reached(goal.steps_on(date), visit.timed_views())
+      reached = steps_reached(goal.steps_on(date), view.visit.timed_views())
       if reached == 0 { continue }
       if digests.is_empty() {
-        View { page, source, .. } = visit.entry
-        alias = alias_of(page)
-        digests = Detail.all.map(detail => digest_of(detail.key(site_id, date, alias, source)))
+        alias = alias_of(view.page)
+        digests = Detail.all.map(detail => digest_of(detail.key(site_id, date, alias, view.source)))
       }
 
       for digest in digests {
@@ -145,7 +146,7 @@ fn Traffic.guard_funnels(self, before: Traffic, gains: Map<FunnelKey, Funnel>, e
   })
 
   tx.guard_rule(
-    "a goal's funnels change only by the visits of its days' removed trails",
+    "a goal's funnels change only by the visits that left its days' trails",
     as_expected and changed == gains.size,
   )
 }

@@ -70,9 +70,10 @@ pub fn Visit.timed_views(self) -> List<TimedView> {
 // What a view is to its visit: the only one, the first of several, or one of the others.
 pub type Part = bounce | entry | later
 
-pub data CountedView { page: Str, source: read Source, part: Part }
+pub data CountedView { page: Str, source: read Source, part: Part, visit: read Visit }
 
-// Lists each view as the figures count it, under the source of its visit.
+// Lists each view as the figures count it, under the source of its visit. A closing day saves its
+// place in this list, so the order can't change.
 pub fn Trail.counted_views(self) -> List<CountedView> {
   claim result.size == @visits.sum(views_in)
   claim result.count(view => view.part != :later) == @visits.size
@@ -84,9 +85,9 @@ pub fn Trail.counted_views(self) -> List<CountedView> {
   var views = List<CountedView>()
   for visit in @visits {
     part: Part = if visit.is_bounce() { :bounce } else { :entry }
-    views.push(CountedView { page: visit.entry.page, source: visit.entry.source, part })
+    views.push(CountedView { page: visit.entry.page, source: visit.entry.source, part, visit })
     for later in visit.later {
-      views.push(CountedView { page: later.page, source: visit.entry.source, part: :later })
+      views.push(CountedView { page: later.page, source: visit.entry.source, part: :later, visit })
     }
   }
 
