@@ -79,27 +79,27 @@ class Server:
     def cpu_ticks(self):
         return sum(map(int, (self.proc / "stat").read_text().split()[13:15]))
 
-    def finish_closing(self, seconds=600):
-        """No route says that a day has finished closing, so this waits until the server is idle."""
+    def finish_jobs(self, seconds=600):
+        """No route says that closing or purging is done, so this waits until the server is idle."""
         deadline = time.monotonic() + seconds
         time.sleep(2)
         while True:
             before = self.cpu_ticks()
             time.sleep(2)
-            assert "closing is stuck" not in self.log.read_text(), "a step of closing failed"
-            assert time.monotonic() < deadline, "a day took too long to close"
+            assert "is stuck" not in self.log.read_text(), "a step of a job failed"
+            assert time.monotonic() < deadline, "a job took too long"
             if self.cpu_ticks() - before < 5:
                 return
 
-    def call(self, path, body=None, token=None):
+    def call(self, path, body=None, token=None, method=None):
         headers = {"content-type": "application/json"}
         if token:
             headers["authorization"] = f"Bearer {token}"
 
         with contextlib.closing(http.client.HTTPConnection("127.0.0.1", self.port, 90)) as link:
-            link.request("POST" if body else "GET", path, body and json.dumps(body), headers)
+            link.request(method or ("POST" if body else "GET"), path, body and json.dumps(body), headers)
             reply = link.getresponse()
-            return reply.status, json.load(reply)
+            return reply.status, json.loads(reply.read() or "null")
 
 
 @contextlib.contextmanager

@@ -8,7 +8,7 @@ def check(days, batches, page_size):
         busy, other = Site(server, "ann"), Site(server, "bo")
         for day in range(days):
             server.set_clock(NOON + day * DAY)
-            server.finish_closing()
+            server.finish_jobs()
             for batch in range(batches):
                 visitors = (f"{day}-{batch}-{n}" for n in range(1_000))
                 busy.post([{"visitor": each, "url": random_page(page_size)} for each in visitors])

@@ -53,14 +53,24 @@ def check(memory, batch_of, days=1, goals=0, seconds=120):
             before = busy.report(query)
             assert before["total"]["views"] == accepted > 25_000, accepted
             server.set_clock(yesterday + 2 * DAY)
-            server.finish_closing(seconds)
+            server.finish_jobs(seconds)
             other.post([{"visitor": "a", "url": "/"}])
             assert busy.report(query) == {**before, "is_final": True}
 
         print(f"ok: {memory} closed {batch_of.__name__}", flush=True)
 
 
+def check_purge(memory):
+    with running(memory) as server:
+        site = Site(server, "ann")
+        assert fill(site, long_trail, NOON - 1.5 * DAY) > 25_000
+        assert server.call(site.path, token=site.token, method="DELETE")[0] == 204
+        server.finish_jobs(120)
+        print(f"ok: {memory} purged a site", flush=True)
+
+
 check("256M", long_trail)
 check("200M", long_trail, days=4)
 check("200M", long_names, days=4)
 check("200M", large_sketches, goals=20, seconds=900)
+check_purge("200M")

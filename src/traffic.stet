@@ -273,7 +273,7 @@ pub fn Traffic.purge_some(edit self, id: Str, step_size: Int = usual_step_size) 
 
   // The days go first, so that none is left trying to close without its trails.
   has_removed = not @days.remove_range(:under(id), step_size).is_empty()
-    or not @trails.remove_range(:under(id), step_size).is_empty()
+    or @purge_some_trails(id, step_size)
     or not @totals.remove_range(:under(id), step_size).is_empty()
     or not @long_pages.remove_range(:under(id), step_size).is_empty()
     or not @funnels.remove_range(:under(id), step_size).is_empty()
@@ -282,6 +282,20 @@ pub fn Traffic.purge_some(edit self, id: Str, step_size: Int = usual_step_size) 
   } else {
     @discarded.remove(id)
   }
+}
+
+// Removing a trail reads it, and one can take 2 MB, so this counts views and not rows. Returns
+// false if there were none.
+fn Traffic.purge_some_trails(edit self, site_id: Str, step_size: Int) -> Bool {
+  var keys = List<TrailKey>(), views = 0
+  for row in @trails.all().under(site_id) {
+    keys.push(row.key())
+    views += row.value().view_count()
+    if views >= step_size { break }
+  }
+
+  for key in keys { @trails.remove(key) }
+  not keys.is_empty()
 }
 
 // The days that had views, with both dates included.

@@ -295,6 +295,19 @@ test "purging removes all of a site's rows, and no other site's" (drawn: List<Dr
   expect all_answers(traffic) == answers
 }
 
+test "a step of purging ends once it has removed 200 views" {
+  var traffic = Traffic()
+  for visitor in 0..5 {
+    _ = traffic.record("s", List.filled(150, arrival(u64(visitor))), noon)
+  }
+
+  traffic.discard("s", noon)
+  for trails_left in [5, 3, 1, 0] {
+    traffic.purge_some("s")
+    expect traffic.trails.size() == trails_left
+  }
+}
+
 test "the rules refuse a goal that starts on a day that has begun to close, or has old views" {
   var traffic = half_closed()
   if each(false, true) {
