@@ -1,6 +1,7 @@
 // Adds up the views that a question asks about, in all and in rows.
 import format { Flat }
 import json { Json }
+import sorted
 import time { Date }
 import ./funnel { Funnel, GoalFigures }
 import ./goal { Goal, steps_reached }
@@ -31,12 +32,24 @@ fn Question.detail(self) -> Detail {
   )
 }
 
-// What a row is about. It has just the fields that the grouping calls for.
+// What a row is about. A report may hold a million of these, so it's smaller than a Label.
+type Subject = date(Date) | page(Text) | source(Text, Channel) | channel(Channel)
+
+// It has just the fields that the grouping calls for.
 data Label is Json {
   date: Date? = none,
   page: Text? = none,
   source: Text? = none,
   channel: Channel? = none,
+}
+
+fn Subject.label(self) -> Label {
+  match self {
+    :date(date) => Label { date }
+    :page(page) => Label { page }
+    :source(source, channel) => Label { source, channel }
+    :channel(channel) => Label { channel }
+  }
 }
 
 pub data AllFigures is Json { usual: Flat<Figures>, of_goal: Flat<GoalFigures> }
@@ -70,30 +83,31 @@ pub fn answer(
 ) -> Report {
   require if question.goal is some(goal) { goal.first_date <= question.from }
 
-  ranked = ranked_labels(traffic, site_id, question)
-  shown = ranked[min(offset, ranked.size)..].first_items(limit)
-  var total = Sum(question), rows = Map.of(shown, ((label, _)) => (label, Sum(question)))
+  (row_count, shown) = choose_rows(weigh_rows(traffic, site_id, question), offset, limit)
+  var total = Sum(question), rows = Map.of(shown, subject => (subject, Sum(question)))
   each_piece(traffic, site_id, question, piece => {
     piece.add_to(edit total)
-    if question.by is some(by) and edit rows.get(piece.label(by)) is some(row) {
+    if question.by is some(by) and edit rows.get(piece.subject(by)) is some(row) {
       piece.add_to(edit row)
     }
   })
 
   Report {
     total: total.figures(),
-    row_count: ranked.size,
-    rows: rows.map((label, sum) => Row { label: Flat(label), figures: Flat(sum.figures()) }),
+    row_count,
+    rows: rows.map((subject, sum) => Row {
+      label: Flat(subject.label()),
+      figures: Flat(sum.figures()),
+    }),
   }
 }
 
 data Weight { conversions: Int = 0, busyness: Int = 0 }
 
-// Every row's label, with the numbers that it's ranked by. Dates are in order. Other rows have the
-// most conversions first, and then the busiest.
-fn ranked_labels(traffic: Traffic, site_id: Str, question: Question) -> List<(Label, Weight)> {
-  by = question.by else return []
-  var weights = Map<Label, Weight>()
+// Every row's subject, with the numbers that it's ranked by.
+fn weigh_rows(traffic: Traffic, site_id: Str, question: Question) -> Map<Subject, Weight> {
+  by = question.by else return Map()
+  var weights = Map<Subject, Weight>()
   each_piece(traffic, site_id, question, piece => {
     busyness = match by {
       :date => 0
@@ -103,24 +117,34 @@ fn ranked_labels(traffic: Traffic, site_id: Str, question: Question) -> List<(La
 
     conversions = if by is :date { 0 } else { piece.conversions() }
     if busyness > 0 or conversions > 0 or by is not :entry_page {
-      edit weight = weights.get_or_insert(piece.label(by), Weight {})
+      edit weight = weights.get_or_insert(piece.subject(by), Weight {})
       weight.conversions += conversions
       weight.busyness += busyness
     }
   })
 
-  var ranked = weights.map((label, weight) => (label, weight))
-  ranked.sort_by(
-    ((label, weight)) => (
-      -weight.conversions,
-      -weight.busyness,
-      label.date?.day_number() else 0,
-      label.page else label.source else "",
-      label.channel?.name else "",
-    )
-  )
+  weights
+}
 
-  ranked
+// Returns how many rows there are, and those that were asked for. A day's subjects can be as large
+// as its quota, so this ranks their positions, and copies no others.
+fn choose_rows(weights: Map<Subject, Weight>, offset: Size, limit: Size) -> (Int, List<Subject>) {
+  if offset >= weights.size { return (weights.size, []) }
+  var positions = List.filled_by(weights.size, at => at)
+  sorted.select_nth(edit positions, offset, (a, b) => rank(weights, a) < rank(weights, b))
+  shown = sorted.smallest(positions[offset..], limit, (a, b) => rank(weights, a) < rank(weights, b))
+  (weights.size, shown.map(at => weights.key_at(at)))
+}
+
+// Dates are in order. Other rows have the most conversions first, and then the busiest. No two tie.
+fn rank(weights: Map<Subject, Weight>, position: Int) -> (Int, Int, Int, Str, Str) {
+  Weight { conversions, busyness } = weights.value_at(position)
+  match weights.key_at(position) {
+    :date(date) => (0, 0, date.day_number(), "", "")
+    :page(page) => (-conversions, -busyness, 0, page, "")
+    :source(name, channel) => (-conversions, -busyness, 0, name, channel.name)
+    :channel(channel) => (-conversions, -busyness, 0, "", channel.name)
+  }
 }
 
 // One view from a trail, or one of a day's totals, or how far some visits got in the goal. The page
@@ -169,12 +193,13 @@ fn Question.keeps(self, piece: Piece) -> Bool {
     and (@channel is none or @channel == piece.source?.channel)
 }
 
-fn Piece.label(self, by: Grouping) -> Label {
-  match by {
-    :date => Label { date: @date }
-    :page | :entry_page => Label { page: @page }
-    :source => Label { source: @source?.name, channel: @source?.channel }
-    :channel => Label { channel: @source?.channel }
+fn Piece.subject(self, by: Grouping) -> Subject {
+  match (by, @page, @source) {
+    (:date, _, _) => :date(@date)
+    (:page | :entry_page, some(page), _) => :page(page)
+    (:source, _, some(source)) => :source(source.name, source.channel)
+    (:channel, _, some(source)) => :channel(source.channel)
+    else => panic("a piece has what the question asks about")
   }
 }
 

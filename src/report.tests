@@ -228,6 +228,27 @@ test "what's accepted and reported agrees with a plain list of views" (
   }
 }
 
+type RowNumber = Int where 0 <= it <= 60
+
+test "any offset and limit give those rows of the whole ranking" (
+  pages: List<u8>,
+  offset: RowNumber,
+  limit: RowNumber,
+) {
+  var traffic = Traffic(), views = List<Seen>()
+  for visitor, page in pages {
+    views.push(Seen { site: :a, visitor, minute: 0, page: "/{page % 50}", origin: :direct })
+    expect send(edit traffic, views[visitor], moment_at(0)) is none
+  }
+
+  question = Question { from: date_at(0), to: date_at(0), by: :page }
+  ranked = expected_lines(views, question, :page)[1..].map(line => copy line.cut(' ').0)
+  found = answer(traffic, "a", question, offset, limit)
+  expect found.row_count == ranked.size
+  expect found.rows.filter_map(row => copy row.label.value.page)
+    == ranked[min(offset, ranked.size)..].first_items(limit)
+}
+
 fn take_step(edit traffic: Traffic, edit views: List<Seen>, edit now: Int, step: Step) {
   match step {
     :post(site, batch) => post(edit traffic, edit views, site, batch, now)
