@@ -13,6 +13,8 @@ import ./site { Site }
 import ./state { State, database }
 import ./traffic { Quotas, Traffic }
 
+const kept_for_closing = 50 << 20
+
 pub fn add_routes(edit router: http.Router<Text>) {
   router.with(http.Options { caller_kinds: ["team_key"], max_body: 4 << 20 }, group => {
     group.write("POST /views", post)
@@ -43,7 +45,7 @@ fn post(
   database.write(request, caller, (state, tx) => {
     // This is inside the write so that a repeat still gets its first receipt.
     if not has_room {
-      fail error.with_retry_after(error.new(507, "half of memory is used", code: "memory"), 1m)
+      fail error.with_retry_after(error.new(507, "memory is short", code: "memory"), 1m)
     }
 
     http.json_of(200, save(edit state, tx, caller, prepared))
@@ -66,13 +68,20 @@ fn mend_text(body: [u8]) -> Text {
   json.make_strict(text, :null).into_text() else panic("it only replaced escapes")
 }
 
-// Views wait in memory until the store has written them to its files. It would take more until
-// three quarters of memory was used, which leaves too little for a step of closing to run.
+// Views wait in memory until the store has written them to its files.
 fn has_room_for_views() -> Bool {
   limit = runtime.read(:memory_limit) else return true
   used = runtime.read(:memory_long_lived) else return true
-  used < limit / 2
+  used < room_for_views(limit)
 }
+
+// The store would take views until three quarters of memory was used, and from then on a step of
+// closing can't run.
+fn room_for_views(memory_limit: Int) -> Int {
+  max(memory_limit / 2, memory_limit / 4 * 3 - kept_for_closing)
+}
+
+expect room_for_views(200 << 20) == 100 << 20 and room_for_views(1 << 30) == 718 << 20
 
 fn save(edit state: State, tx: Tx, caller: SignedIn<Text>, prepared: Prepared) -> Receipt {
   // Views go only to the site whose key sent them, and only once.
