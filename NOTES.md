@@ -24,7 +24,10 @@ None.
 12. Making or deleting a goal changes no other figure.
 13. Only I can change a step, and doing so changes no other goal's figures, and no report without a
     goal.
-14. Anyone who joins can be invited by the name that they joined with.
+14. With the memory that README.md advises, my site's full days never put off anyone's views, however
+    long the server has run.
+15. A day that the server accepted closes without my help, with its figures unchanged.
+16. Anyone who joins can be invited by the name that they joined with.
 
 ## Other rules
 - A join code is compared exactly, with its case and spaces. A `code` that isn't text, or a body that
@@ -55,13 +58,12 @@ None.
 - A visitor's ID has 1 to 256 bytes, and a cleaned page up to 2,048.
 - A member has at most 100 sites. A site has at most 100 guests, 100 keys and 1,000,000 views a day,
   and 1,000 a day from one visitor.
-- Quotas are per site, so a member who fills several sites' days can still give everyone 507.
+- Quotas are per site, so a member who fills the disk with many sites' days, or the memory with their
+  goals, can still give everyone 507.
 - A new `SITE_DAY_BYTES` applies at once to the days that are open, and takes back no view. Views that
   were saved before there was a quota in bytes count as nothing.
 - A batch that gets 413 has to be split. Even a small one can, since each accepted view saves its
   visitor's whole day again.
-- While half of the server's memory is in use, every site's views get 507. The rest is kept for
-  reports and for closing days, which frees it.
 - An open day keeps a hash of each ID, under a secret of the site's. The store's files can hold what
   was removed for a day longer, as a day closes or a site or a goal is deleted. Backups aren't erased.
 - A small sketch may hint at who was in it, even after its day has closed.
@@ -80,7 +82,8 @@ None.
 - An empty `goal=` is no goal, as an empty filter is no filter.
 - A day with no views is final once the server has saved a time at or after its closing, which it does
   every minute. Until then its first view may still be being saved.
-- A report that would take over a minute or 1 GiB is refused, so ask for fewer days.
+- A report that would take over a minute or 1 GiB is refused, so ask for fewer days. So is one that
+  doesn't fit in the memory that's free, as when several large ones run at once.
 - An invitation needs no consent. It takes effect at once, and lasts until the guest is removed or
   leaves. An owner can tell from it whether a name is a member's, unless it's an email address.
 - A stranger gets 404 for a site, and a guest gets 403 for what only the owner may do. For a new goal,
