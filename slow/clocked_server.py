@@ -97,7 +97,8 @@ class Server:
             headers["authorization"] = f"Bearer {token}"
 
         with contextlib.closing(http.client.HTTPConnection("127.0.0.1", self.port, 90)) as link:
-            link.request(method or ("POST" if body else "GET"), path, body and json.dumps(body), headers)
+            method = method or ("POST" if body else "GET")
+            link.request(method, path, body and json.dumps(body), headers)
             reply = link.getresponse()
             return reply.status, json.loads(reply.read() or "null")
 

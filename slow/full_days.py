@@ -21,8 +21,8 @@ def check(days, batches, page_size, query=""):
             server.set_clock(NOON + day * DAY)
             server.finish_jobs()
             for batch in range(batches):
-                urls = (random_page(page_size) + query for _ in range(1_000))
-                busy.post([{"visitor": f"{day}-{batch}-{n}", "url": url} for n, url in enumerate(urls)])
+                urls = {f"{day}-{batch}-{n}": random_page(page_size) + query for n in range(1_000)}
+                busy.post([{"visitor": visitor, "url": url} for visitor, url in urls.items()])
 
             other.post([{"visitor": "a", "url": "/"}])
 

@@ -14,8 +14,14 @@ def long_trail(visitor, start):
 
 def long_names(batch, start):
     """Many visitors, each with a page and a source of their own that are as long as can be."""
-    urls = (f"{random_page(2_048)}?utm_source={random_page(253)}" for _ in range(1_000))
-    return [{"visitor": f"{batch}-{n}", "url": url, "at": start.isoformat()} for n, url in enumerate(urls)]
+    return [
+        {
+            "visitor": f"{batch}-{n}",
+            "url": f"{random_page(2_048)}?utm_source={random_page(253)}",
+            "at": start.isoformat(),
+        }
+        for n in range(1_000)
+    ]
 
 
 def large_sketches(visitor, start):

@@ -224,7 +224,7 @@ fn State.reports(self) -> List<Text> {
   })
 }
 
-// A full server has no memory for larger steps, and only these jobs can free any.
+// A small server has no memory for larger steps.
 test "the jobs close a day and purge a site in steps of at most 200" {
   has_closed = each(true, false)
   var stored = State {}, tx = saved_state.fake_tx("", closes_at)

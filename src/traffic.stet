@@ -31,7 +31,7 @@ pub type DayKey = (Text, Date)         // the site's id, and a date in its time 
 pub type TrailKey = (Text, Date, u64)  // and a visitor's hash
 
 // Other writers wait for each step of closing or purging, so it ends after this many views or rows.
-// Larger steps of long pages can also run a nearly full server out of memory.
+// Larger steps of long pages can also run a small server out of memory.
 const usual_step_size = 200
 
 // A day on which a site had views. `in_totals` of them have moved into its totals.
