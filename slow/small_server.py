@@ -1,6 +1,6 @@
 #!/usr/bin/env python3
 """Has a small server take as much of a day as it will, and then close it, in each of the ways that
-closing can need memory. It takes about 10 minutes."""
+closing can need memory. It takes about 20 minutes."""
 import itertools
 from datetime import timedelta
 from clocked_server import DAY, NOON, Site, random_page, running
@@ -20,6 +20,14 @@ def long_names(batch, start):
             "url": f"{random_page(2_048)}?utm_source={random_page(253)}",
             "at": start.isoformat(),
         }
+        for n in range(1_000)
+    ]
+
+
+def many_pages(batch, start):
+    """The most totals, whose indexes fill the store's caches after a few days."""
+    return [
+        {"visitor": f"{batch}-{n}", "url": random_page(120), "at": start.isoformat()}
         for n in range(1_000)
     ]
 
@@ -78,5 +86,6 @@ def check_purge(memory):
 check("256M", long_trail)
 check("200M", long_trail, days=4)
 check("200M", long_names, days=4)
+check("200M", many_pages, days=6, seconds=300)
 check("200M", large_sketches, goals=20, seconds=900)
 check_purge("200M")

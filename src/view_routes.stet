@@ -13,7 +13,7 @@ import ./site { Site }
 import ./state { State, database }
 import ./traffic { Quotas, Traffic }
 
-const kept_for_closing = 50 << 20
+const kept_for_closing = 25 << 20
 
 pub fn add_routes(edit router: http.Router<Text>) {
   router.with(http.Options { caller_kinds: ["team_key"], max_body: 4 << 20 }, group => {
@@ -68,20 +68,14 @@ fn mend_text(body: [u8]) -> Text {
   json.make_strict(text, :null).into_text() else panic("it only replaced escapes")
 }
 
-// Views wait in memory until the store has written them to its files.
+// The store would take views until three quarters of memory was used, and from then on a step of
+// closing can't run. Stopping much sooner would put them off for good on a server with 200M, where
+// the store's caches come to hold half.
 fn has_room_for_views() -> Bool {
   limit = runtime.read(:memory_limit) else return true
   used = runtime.read(:memory_long_lived) else return true
-  used < room_for_views(limit)
+  used < limit / 4 * 3 - kept_for_closing
 }
-
-// The store would take views until three quarters of memory was used, and from then on a step of
-// closing can't run.
-fn room_for_views(memory_limit: Int) -> Int {
-  max(memory_limit / 2, memory_limit / 4 * 3 - kept_for_closing)
-}
-
-expect room_for_views(200 << 20) == 100 << 20 and room_for_views(1 << 30) == 718 << 20
 
 fn save(edit state: State, tx: Tx, caller: SignedIn<Text>, prepared: Prepared) -> Receipt {
   // Views go only to the site whose key sent them, and only once.
