@@ -40,8 +40,13 @@ fn post(
   batch = as_sent.read() catch _ { read_mended(request, body) }
   sender = access.sender(database.state(), database.members(), caller)
   (site, now) = (copy sender.site, Clock.now())
-  prepared = request.compute(() => prepare(batch.views, site, now))
   has_room = has_room_for_views()
+  prepared = if has_room {
+    request.compute(() => prepare(batch.views, site, now))
+  } else {
+    Prepared {}
+  }
+
   database.write(request, caller, (state, tx) => {
     // This is inside the write so that a repeat still gets its first receipt.
     if not has_room {

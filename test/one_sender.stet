@@ -1,5 +1,5 @@
-// Has one site send a server with 1G over three times its quota of long pages. The default quota has
-// to stop them, and another owner's views still have to be taken.
+// Has one site send a server with 1G over three times its quota of long pages. The default quota
+// has to stop them, and another owner's views still have to be taken.
 import exec
 import json
 import ./built_server { Batch, Receipt, Site, View }
