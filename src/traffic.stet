@@ -34,6 +34,9 @@ pub type TrailKey = (Text, Date, u64)  // and a visitor's hash
 // Larger steps of long pages can also run a small server out of memory.
 const usual_step_size = 200
 
+// About how many views' trails are asked for from the disk at a time.
+const views_per_walk = 400
+
 // A day on which a site had views. `in_totals` of them have moved into its totals.
 pub data Day {
   views: Size = 0,
@@ -203,8 +206,7 @@ pub fn Traffic.closing_times(self) -> store.Times<DayKey> { @days.times(it => it
 pub fn Traffic.close_some(edit self, key: DayKey, step_size: Int = usual_step_size) {
   day = @days.get(key) else panic("a day that's due is there")
   var gains = Gains {}, emptied = List<TrailKey>(), partway: Partway? = none
-  for row in @trails.all().under(key) {
-    (trail_key, trail) = (row.key(), row.value())
+  @walk_trails(key, (trail_key, trail) => {
     views = trail.counted_views()
     var moved = day.moved_from(trail_key.2)
     while moved < views.size and not gains.fill_step(step_size) {
@@ -218,8 +220,8 @@ pub fn Traffic.close_some(edit self, key: DayKey, step_size: Int = usual_step_si
       emptied.push(trail_key)
     }
 
-    if gains.fill_step(step_size) { break }
-  }
+    not gains.fill_step(step_size)
+  })
 
   for trail_key in emptied { @trails.remove(trail_key) }
   for total_key, tally in gains.totals {
@@ -288,11 +290,11 @@ pub fn Traffic.purge_some(edit self, id: Str, step_size: Int = usual_step_size) 
 // false if there were none.
 fn Traffic.purge_some_trails(edit self, site_id: Str, step_size: Int) -> Bool {
   var keys = List<TrailKey>(), views = 0
-  for row in @trails.all().under(site_id) {
-    keys.push(row.key())
-    views += row.value().view_count()
-    if views >= step_size { break }
-  }
+  @walk_trails(site_id, (key, trail) => {
+    keys.push(key)
+    views += trail.view_count()
+    views < step_size
+  })
 
   for key in keys { @trails.remove(key) }
   not keys.is_empty()
@@ -306,9 +308,28 @@ pub fn Traffic.days_between(self, site_id: Str, from: Date, to: Date) -> Map<Day
 // Gives each visitor's views that aren't in the day's totals yet.
 pub fn Traffic.each_trail(self, site_id: Str, date: Date, take_in: fn(u64, [CountedView])) {
   day = @days.get((site_id, date))
-  for row in @trails.all().under((site_id, date)) {
-    (visitor, trail) = (row.key().2, row.value())
+  @walk_trails((site_id, date), ((_, _, visitor), trail) => {
     take_in(visitor, trail.counted_views()[(day?.moved_from(visitor) else 0)..])
+    true
+  })
+}
+
+// Gives trails to `go_on`, in order, until it returns false. A walk with no limit reads dozens of
+// rows ahead, and a trail can take 2 MB, so this asks for fewer at a time where they're long.
+fn Traffic.walk_trails(self, under: store.Prefix<TrailKey>, go_on: fn(TrailKey, Trail) -> Bool) {
+  var last: TrailKey? = none, wanted = 1
+  loop {
+    var found = 0, views = 0
+    for row in @trails.all().under(under).after(last).limit(wanted) {
+      (key, trail) = (row.key(), row.value())
+      if not go_on(key, trail) { return }
+      found += 1
+      views += trail.view_count()
+      last = key
+    }
+
+    if found < wanted { return }
+    wanted = max(1, min(2 * wanted, wanted * views_per_walk / views))
   }
 }
 
