@@ -86,6 +86,17 @@ test "a goal counts visits that were posted before it, under their sources and e
   })
 }
 
+test "a rate that's halfway between two of four places is rounded up" {
+  with_shop(shop => {
+    _ = add_goal(shop.owner, shop.site, "buy", ["/thanks"])
+    shop.post([`{"visitor":"buyer","url":"/thanks"}`])
+    shop.post(List.filled_by(62, n => "\{\"visitor\":\"v{n / 2}\",\"url\":\"/\"}"))
+    report = shop.report()
+    expect report.contains(`"views":63,"visits":32,"bounces":1,"bounce_rate":0.0313,`)
+    expect report.contains(`"conversions":1,"conversion_rate":0.0313,`)
+  })
+}
+
 test "progress doesn't carry between visits, until a late view joins them" {
   with_shop(shop => {
     _ = shop.make_goal()

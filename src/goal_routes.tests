@@ -190,3 +190,16 @@ test "a goal starts after a closed day, even if the clock is set back" {
     expect ann.post("{quiet_site}/goals", buy_goal).text_at("first_date") == "2027-02-28"
   })
 }
+
+test "a goal's page can't have stray text in its host, though a report's filter can" {
+  with_server(() => {
+    set_clock("02T12:00")
+    ann = sign_up("ann")
+    (site, page) = (add_site(ann), "https://a;b.example.com/x")
+    expect add_goal(ann, site, "buy", [page]).status() == 400
+    expect add_goal(ann, site, "buy", ["/thanks"]).status() == 201
+    expect put_also(ann, site, 1, [page]).status() == 400
+    report = ann.get("{site}/report?page={page.percent_encode()}")
+    expect report.status() == 200 and report.int_at("total.views") == 0
+  })
+}

@@ -299,3 +299,40 @@ test "a visitor's day that takes several steps to close keeps its figures, whate
     expect ann.get(path).json_at("is_final") == "true" and rows_of(ann.get(path)) == before
   })
 }
+
+test "views without a time tie within their batch, so their order doesn't choose the entry page" {
+  with_server(() => {
+    set_clock("02T12:00")
+    ann = sign_up("ann")
+    site = add_site(ann)
+    _ = post_views(add_server(ann, site), [
+      `{"visitor":"a","url":"/pricing"}`,
+      `{"visitor":"a","url":"/checkout"}`,
+      `{"visitor":"b","url":"/pricing","at":"2027-03-02T11:00:00Z"}`,
+      `{"visitor":"b","url":"/checkout","at":"2027-03-02T11:00:01Z"}`,
+    ])
+
+    expect rows_of(ann.get("{site}/report?by=entry_page"))
+      == ["/checkout 2 1 0 ~2", "/pricing 2 1 0 ~2"]
+  })
+}
+
+test "a visit and a day's closing go by real time on the day that the clocks go forward" {
+  with_server(() => {
+    set_clock("14T12:00")
+    ann = sign_up("ann")
+    site = add_site(ann, time_zone: "America/New_York")
+    server = add_server(ann, site)
+    _ = post_views(server, [
+      `{"visitor":"a","url":"/","at":"2027-03-14T01:50:00-05:00"}`,
+      `{"visitor":"a","url":"/","at":"2027-03-14T03:10:00-04:00"}`,
+    ])
+
+    expect rows_of(ann.get("{site}/report?by=date")) == ["2027-03-14 2 1 0 ~1"]
+    late = [view_of("b", "14T12:00")]
+    set_clock("16T03:59")
+    expect post_views(server, late).int_at("accepted") == 1
+    set_clock("16T04:00")
+    expect post_views(server, late).text_at("refused.0.reason") == "day_closed"
+  })
+}

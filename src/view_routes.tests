@@ -3,7 +3,7 @@ import server/scenarios {
   Reply, TestClient, anonymous, checkpoint, count_writes_containing, kill, start, wait,
 }
 import ./scenes {
-  add_server, add_site, post_views, rows_of, sign_up, total_of, view_of, with_server,
+  add_server, add_site, post_views, rows_of, set_clock, sign_up, total_of, view_of, with_server,
 }
 
 with scenarios
@@ -328,5 +328,58 @@ test "stray text in a host isn't kept, from a referrer or from an address" {
     urls = ["https://a;token=[REDACTED]", "/x"]
     expect post_views(server, urls.map(url => view_of("a", "01T08:00", url))).body
       == `{"accepted":1,"refused":[{"index":0,"reason":"bad_address"}]}`
+  })
+}
+
+test "an idempotency key stands for one batch from one of a site's keys" {
+  with_server(() => {
+    set_clock("02T12:00")
+    ann = sign_up("ann")
+    site = add_site(ann)
+    servers = List.filled_by(2, _ => add_server(ann, site).with_header("idempotency-key", "k"))
+    first: List<Text> = [`{"visitor":"a","url":"/a"}`]
+    expect post_views(servers[0], first).int_at("accepted") == 1
+    reused = post_views(servers[0], [`{"visitor":"a","url":"/b"}`])
+    expect reused.status() == 409 and reused.text_at("error") == "key_reused"
+    expect post_views(servers[1], first).int_at("accepted") == 1
+    expect rows_of(ann.get("{site}/report?by=page")) == ["/a 2 1 0 ~1"]
+    expect ann.get("{site}/report?goal=&page=&source=&channel=").body
+      == ann.get("{site}/report").body
+  })
+}
+
+fn batch_of_size(size: Int) -> Text {
+  end = `"}]}`
+  `{"views":[{"visitor":"a","url":"/?`.pad_end(size - end.size, 'q') + end
+}
+
+test "a batch may have 4 MiB, and not a byte more" {
+  with_server(() => {
+    set_clock("02T12:00")
+    ann = sign_up("ann")
+    site = add_site(ann)
+    server = add_server(ann, site)
+    expect server.post("/views", batch_of_size(4_194_304)).int_at("accepted") == 1
+    expect server.post("/views", batch_of_size(4_194_305)).status() == 413
+    expect ann.get("{site}/report").int_at("total.views") == 1
+  })
+}
+
+test "a site on a subdomain has the hosts beneath it, and its parent is another site" {
+  with_server(() => {
+    set_clock("02T12:00")
+    ann = sign_up("ann")
+    site = add_site(ann, "blog.example.com")
+    reply = post_views(add_server(ann, site), [
+      `{"visitor":"a","url":"https://www.blog.example.com/x","referrer":"https://example.com/"}`,
+      `{"visitor":"b","url":"https://de.blog.example.com/x","referrer":"https://blog.example.com/"}`,
+      `{"visitor":"c","url":"https://example.com/x"}`,
+    ])
+
+    expect reply.body == `{"accepted":2,"refused":[{"index":2,"reason":"other_site"}]}`
+    expect rows_of(ann.get("{site}/report?by=page"))
+      == ["/x 1 1 1 ~1", "https://de.blog.example.com/x 1 1 1 ~1"]
+    expect rows_of(ann.get("{site}/report?by=source"))
+      == ["internal (internal) 1 1 1 ~1", "referral example.com 1 1 1 ~1"]
   })
 }
