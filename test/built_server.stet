@@ -1,4 +1,4 @@
-// What the scripts share: starting the built server, and setting up a site on it.
+// What the scripts share: running the built server, and using a site on it.
 import exec
 import json { Json }
 import settings
@@ -11,37 +11,48 @@ data Created is Json { id: Text }
 data Key is Json { key: Text }
 
 pub data View { visitor: Text, url: Text, referrer: Text, at: Moment }
-pub data Batch { views: List<View> }
+data Batch is Json { views: [View] }
 pub data Refused { reason: Text }
 pub data Receipt { accepted: Int, refused: List<Refused> }
 pub data Visitors { estimate: Int }
 pub data Figures { views: Int, bounces: Int, unique_visitors: Visitors, conversions: Int? }
 pub data Report { total: Figures, row_count: Int, rows: List<Figures> }
 
-pub Batch is Json
 pub Receipt is Json
 pub Report is Json
 
+// A server that's running, and the settings that it was started with.
+pub type Server { process: exec.Child, environment: List<exec.EnvVar> }
+
 // Starts the server, and waits until it says that it's ready.
-pub fn start(take environment: List<exec.EnvVar> = []) -> exec.Child {
+pub fn start(take environment: List<exec.EnvVar> = []) -> Server {
   try_start(environment) else panic("the server didn't start")
 }
 
-// Returns none if it ends without saying so.
-pub fn try_start(take environment: List<exec.EnvVar>) -> exec.Child? {
-  program = settings.program("PROGRAM") else panic("PROGRAM isn't set")
-  options = exec.Start { output: :pipe, settings: environment, overrides: exec.any_environment() }
-  :started(server) = exec.start(program, options) else panic("the server didn't start")
-  if Exec.stream(server, :output)?.next() is none { return none }
-  server
+pub fn start_with_memory(limit: Setting) -> Server {
+  start([exec.EnvVar { name: "STET_MEMORY", value: limit }])
 }
 
-pub fn stop(take server: exec.Child) {
+// Returns none if it ends without saying that it's ready.
+pub fn try_start(take environment: List<exec.EnvVar>) -> Server? {
+  program = settings.program("PROGRAM") else panic("PROGRAM isn't set")
+  options = exec.Start { output: :pipe, settings: environment, overrides: exec.any_environment() }
+  :started(process) = exec.start(program, options) else panic("the server didn't start")
+  if Exec.stream(process, :output)?.next() is none { return none }
+  Server { process, environment }
+}
+
+pub fn Server.stop(self) {
   // On Windows, :term is a kill.
-  stopped = exec.stop(server, :term, 10s)
+  stopped = exec.stop(@process, :term, 10s)
   if stopped is not :exited(0) and Process.system() is not :windows {
     panic("the server didn't stop cleanly")
   }
+}
+
+pub fn Server.kill_and_restart(edit self) {
+  _ = exec.stop(@process, :kill, 0s)
+  self = start(copy @environment)
 }
 
 // A site, with a client for its owner and one that has its key.
@@ -57,6 +68,30 @@ pub fn add_site(owner_name: Str = "ann") -> Site {
   key = owner.post_json<Key>("/sites/{id}/keys", `{"label":"web"}`).key
   sender = web.Client { site: web.site(url), auth: web.bearer_from_secret(copy key, url) }
   Site { id, owner, sender }
+}
+
+// Returns the server's reply, whatever its status.
+pub fn Site.send(self, views: [View], idempotency_key: Str? = none) -> web.Response {
+  var headers = List<(Str, Str)>()
+  if idempotency_key is some(key) { headers.push(("idempotency-key", key)) }
+  call = web.Request { method: "POST", headers, body: :json(body_of(views)) }
+  :response(reply) = @sender.send("/views", call) else panic("a batch got no reply")
+  reply
+}
+
+pub fn body_of(views: [View]) -> Text { json.encode(Batch { views }) }
+
+pub fn receipt_in(reply: web.Response) -> Receipt {
+  if reply.status != 200 { panic("a batch wasn't saved") }
+  json.decode<Receipt>(reply.body)
+}
+
+pub fn Site.post(self, views: [View]) -> Receipt { receipt_in(@send(views)) }
+
+// Posts a batch in which every view has to be accepted.
+pub fn Site.post_all(self, views: [View], idempotency_key: Str? = none) {
+  receipt = receipt_in(@send(views, idempotency_key))
+  if receipt.accepted != views.size { panic("a view was refused") }
 }
 
 pub data Step { page: Text, below: Bool = false, also: List<Text> = [] }

@@ -1,9 +1,8 @@
 // Gives a site 20 of the largest goals, in which each step has five pages of 2,048 bytes that
 // differ only at their ends. Then it changes every step, and asks for reports before and after a
 // kill.
-import exec
 import json { Json }
-import ./built_server { Batch, Receipt, Report, Site, Step, View }
+import ./built_server { Report, Site, Step, View }
 
 const visitors = 20
 
@@ -42,8 +41,7 @@ fn main() {
       View { visitor: "v{visitor}", url: long_page(i % 5, 8), referrer: "", at }
     })
 
-    receipt = site.sender.post_json<Receipt>("/views", json.encode(Batch { views }))
-    if receipt.accepted != 1_000 { panic("a view was refused") }
+    site.post_all(views)
   }
 
   check_conversions(site, 0)
@@ -51,13 +49,12 @@ fn main() {
     for step in 0..5 { site.set_also("{goal}", step + 1, four_from(step, 5)) }
   }
 
-  _ = exec.stop(server, :kill, 0s)
-  server = built_server.start()
+  server.kill_and_restart()
   check_conversions(site, visitors)
   goals = site.owner.get_json<Goals>("/sites/{site.id}/goals").goals
   if goals != List.filled(20, Listed { steps: steps_with_others_from(5) }) {
     panic("a page is lost")
   }
 
-  built_server.stop(server)
+  server.stop()
 }

@@ -1,8 +1,7 @@
 // Sends a server with 1G an ordinary day of a million views, for a site with 20 goals, and asks for
 // their reports after a kill. Half of the goals are made after the views, and one is then changed.
-import exec
 import json { Json }
-import ./built_server { Batch, Receipt, Site, Step, View }
+import ./built_server { Site, Step, View }
 
 const day_size = 1_000_000
 const visit_size = 4
@@ -39,20 +38,16 @@ fn view_at(n: Int, start: Moment) -> View {
 }
 
 fn main() {
-  memory = exec.EnvVar { name: "STET_MEMORY", value: "1G" }
-  var server = built_server.start([memory])
+  var server = built_server.start_with_memory("1G")
   site = built_server.add_site()
   start = Moment.from_seconds(Clock.now().seconds())  // so that no visit spans midnight
   for number in 0..10 { add_goal(site, number) }
   for first in 0..day_size by 1_000 {
-    batch = Batch { views: List.filled_by(1_000, i => view_at(first + i, start)) }
-    receipt = site.sender.post_json<Receipt>("/views", json.encode(batch))
-    if receipt.accepted != 1_000 { panic("a view was refused") }
+    site.post_all(List.filled_by(1_000, i => view_at(first + i, start)))
   }
 
   for number in 10..20 { add_goal(site, number) }
-  _ = exec.stop(server, :kill, 0s)
-  server = built_server.start([memory])
+  server.kill_and_restart()
   reached = [1, 1, 5, 10, 200].map(one_in => visit_count / one_in)
   for number in 0..20 {
     by = ["date", "page", "entry_page", "source", "channel"][number % 5]
@@ -68,5 +63,5 @@ fn main() {
   site.set_also("goal-0", 5, List.filled_by(4, i => "/thanks/{i + 1}"))
   changed = site.owner.get_json<Report>("/sites/{site.id}/report?goal=goal-0&by=source")
   if changed.total.conversions != 5 * reached[4] { panic("the other pages aren't counted") }
-  built_server.stop(server)
+  server.stop()
 }

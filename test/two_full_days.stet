@@ -1,10 +1,9 @@
 // Gives a server with 1G two open days that each have a million pages and fill their quota. Then it
 // asks for one day's report by page, before and after a restart.
-import exec
 import json { Json }
 import tasks
 import time
-import ./built_server { Batch, Receipt, Site, View }
+import ./built_server { Site, View }
 
 const day_size = 1_000_000
 
@@ -20,8 +19,7 @@ fn post_day(site: Site, first: Int, at: Moment) {
       View { visitor: "v{n}", url: page(n), referrer: "https://{n.zero_pad(27)}.org/", at }
     })
 
-    receipt = site.sender.post_json<Receipt>("/views", json.encode(Batch { views }))
-    if receipt.accepted != 1_000 { panic("a view was refused") }
+    site.post_all(views)
   }
 }
 
@@ -43,14 +41,13 @@ fn main() {
   // Yesterday closes at midnight, and has to be posted by then.
   if time.date(Clock.now() + 3m) != time.date(Clock.now()) { _ = tasks.sleep(3m) }
 
-  memory = exec.EnvVar { name: "STET_MEMORY", value: "1G" }
-  var server = built_server.start([memory])
+  var server = built_server.start_with_memory("1G")
   (site, now) = (built_server.add_site(), Clock.now())
   post_day(site, day_size, now - 24h)
   post_day(site, 0, now)
   check_reports(site, now)
-  built_server.stop(server)
-  server = built_server.start([memory])
+  server.stop()
+  server = built_server.start_with_memory("1G")
   check_reports(site, now)
-  built_server.stop(server)
+  server.stop()
 }

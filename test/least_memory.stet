@@ -1,12 +1,9 @@
-// Sends a small server a whole day's quota of views, from several senders at once. That's more than
-// it could keep in memory. It may put off a batch, but has to take it soon after with no day
-// closed, and still give a report.
-import exec
+// Sends a server with the least memory that README.md allows a whole day's quota of views, from
+// several senders at once. That's more than it could keep in memory. It may put off a batch, but
+// has to take it soon after with no day closed, and still give a report.
 import io
-import json
 import tasks
-import web
-import ./built_server { Batch, Receipt, Report, Site, View }
+import ./built_server { Receipt, Report, Site, View }
 
 // The ways in which views can take up memory.
 type Shape = long_pages | long_trails | long_tags
@@ -16,8 +13,8 @@ const sender_count = 4
 // Its cleaned name is nearly the longest that a page may have.
 fn long_page(n: Int) -> Text { "/{n}{" ".repeat(675)}a" }
 
-fn batch_of(shape: Shape, name: Str, at: Moment) -> Batch {
-  views = List.filled_by(1_000, i => {
+fn batch_of(shape: Shape, name: Str, at: Moment) -> List<View> {
+  List.filled_by(1_000, i => {
     (visitor, url) = match shape {
       :long_pages => ("{name}-{i}", long_page(i))
       :long_trails => (copy name, long_page(i))
@@ -26,23 +23,12 @@ fn batch_of(shape: Shape, name: Str, at: Moment) -> Batch {
 
     View { visitor, url, referrer: "", at }
   })
-
-  Batch { views }
 }
 
-// Returns none if the batch was put off, with nothing saved.
-fn post(site: Site, batch: Batch) -> Receipt? {
-  sent = site.sender.send("/views", web.Request { method: "POST", body: :json(json.encode(batch)) })
-  match sent {
-    :response(reply) if reply.status == 200 => json.decode<Receipt>(reply.body)
-    :response(reply) if reply.status is 503 | 507 => none
-    else => panic("a batch was neither saved nor put off")
-  }
-}
-
-fn post_until_taken(site: Site, batch: Batch) -> Receipt {
+fn post_until_taken(site: Site, views: [View]) -> Receipt {
   for _ in 0..60 {
-    if post(site, batch) is some(receipt) { return receipt }
+    reply = site.send(views)
+    if reply.status is not 503 | 507 { return built_server.receipt_in(reply) }
     if tasks.sleep(500ms) is not :woke { break }
   }
 
@@ -62,14 +48,14 @@ fn fill(site: Site, shape: Shape, sender: Int, at: Moment) -> Int {
 
 fn main() {
   for shape in Shape.all {
-    server = built_server.start([exec.EnvVar { name: "STET_MEMORY", value: "200M" }])
+    server = built_server.start_with_memory("200M")
     (site, now) = (built_server.add_site(), Clock.now())
     saved = tasks.map_index(sender_count, sender => fill(site, shape, sender, now)).sum()
     if not 62_000 <= saved < 1_000_000 { panic("the day didn't fill, or filled too soon") }
 
     report = site.owner.get_json<Report>("/sites/{site.id}/report?by=page&limit=1000")
     if report.total.views != saved or report.rows.size != 1_000 { panic("views are lost") }
-    built_server.stop(server)
+    server.stop()
     io.remove_tree("data")
   }
 }
