@@ -105,11 +105,6 @@ fn merged(take stored: Funnel?, gain: Funnel) -> Funnel {
   funnel
 }
 
-// How far the visits got in the total with this stored key, or none if none reached the first step.
-pub fn Traffic.funnel_of(self, goal: Goal, total: TotalKey) -> Funnel? {
-  @funnels.get((goal.id, total.1, digest_of(total)))
-}
-
 fn Traffic.guard_goals(self, before: Traffic, edit tx: Tx) {
   starts_in_time = @goals.all_changes(before.goals, ((site_id, _), old_goal, new_goal) => {
     (none, some(goal)) = (old_goal, new_goal) else return true
