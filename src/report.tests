@@ -309,12 +309,19 @@ test "a goal's figures agree with a plain list of views, whenever it's made or c
   set_time_limit(120s)
   var traffic = Traffic(), views = List<Seen>(), now = 2 * minutes_per_day
   var goals = Map<Few, ModelGoal>()
-  change_goal(edit traffic, edit goals, :replace(0, first_plan), "first", now)
+  make_goal(edit traffic, edit goals, 0, first_plan, "first", now)
   for i, round in rounds {
     var before = copy traffic
     post(edit traffic, edit views, :a, round.batch, now)
-    change_goal(edit traffic, edit goals, round.change, "goal-{i}", now)
+    change_goal(edit traffic, edit goals, round.change, now)
     expect_rules_kept(before, traffic, now)
+
+    // No one change may both delete a goal and make another of its name.
+    if round.change is :replace(name, plan) {
+      before = copy traffic
+      make_goal(edit traffic, edit goals, name, plan, "goal-{i}", now)
+      expect_rules_kept(before, traffic, now)
+    }
 
     before = copy traffic
     if round.waits { now += 720 }
@@ -331,7 +338,6 @@ fn change_goal(
   edit traffic: Traffic,
   edit goals: Map<Few, ModelGoal>,
   change: GoalChange,
-  id: Str,
   now: Int,
 ) {
   if change is :set_also(name, step, also) and edit goals.get(name) is some(model) {
@@ -344,8 +350,16 @@ fn change_goal(
     expect traffic.delete_goal(("a", "{name}"), moment_at(now))
       == (goals.swap_remove(name) is not none)
   }
+}
 
-  :replace(name, plan) = change else return
+fn make_goal(
+  edit traffic: Traffic,
+  edit goals: Map<Few, ModelGoal>,
+  name: Few,
+  plan: Plan,
+  id: Str,
+  now: Int,
+) {
   yesterday = now / minutes_per_day - 1
   goals[name] = ModelGoal { plan, first_day: yesterday }
 

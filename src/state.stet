@@ -1,4 +1,5 @@
-// The stored data, and the rules that every change to it has to follow.
+// The stored data, and the rules that every change to it has to follow. Those on the traffic and
+// the goals are in traffic/rules.stet.
 import server/api_keys
 import server/saved_state { Tx }
 import server/store
@@ -7,7 +8,6 @@ import ./traffic { Traffic }
 
 const max_sites_per_owner = 100
 const max_guests_per_site = 100
-const max_goals_per_site = 20
 const invitations_per_step = 1_000
 
 pub data SiteIndexes { owner: store.Index<Text> }
@@ -57,83 +57,64 @@ pub fn State.remove_member(edit self, edit tx: Tx, _member_id: Str) -> Bool {
   @guests.count_by(it => it.member, tx.user_id) > 0
 }
 
-// The library names a key's caller "key:" and its id, and no member has such an id.
-fn is_made_by_key_of(tx: Tx, site_id: Str) -> Bool {
-  key_id = tx.caller_id.strip_prefix("key:") else return false
-  api_keys.list(tx.members, :team(site_id)).any(key => key.id == key_id and not key.revoked)
-}
-
 pub State is saved_state.Stored {
   keeps_members = true
   keeps_jobs = true
 
   fn rules(before: State, after: State, edit tx: Tx) {
     // A new table won't compile until it's listed here.
-    State { sites, guests, traffic, settled_at } = after
+    State { sites: _, guests: _, traffic, settled_at } = after
     kept_days_closed = tx.keeps_rule(
       "a day's closing time never moves, and it never reopens",
       traffic.keeps_days_closed(before.traffic),
     )
     proved require kept_days_closed
 
+    traffic.guard_authors(before.traffic, edit tx, id => before.sites.get(id)?.owner)
+    traffic.guard_rules(before.traffic, edit tx)
     is_honest = settled_at == before.settled_at or settled_at == tx.now
     tx.guard_rule("settled_at is only set to the time of its change", is_honest)
-    traffic.guard_rules(before.traffic, edit tx)
-    tx.guard_rule(
-      "only one of a site's own keys adds views to it",
-      traffic.all_sites_with_new_views(before.traffic, site_id => is_made_by_key_of(tx, site_id)),
-    )
-
-    only_by_owner = sites.all_changes(before.sites, (_, old_site, new_site) => {
-      match (old_site, new_site) {
-        (none, some(site)) | (some(site), none) => site.owner == tx.user_id
-        else => old_site == new_site
-      }
-    })
-
-    tx.guard_rule("only its owner adds or removes a site, and nobody edits one", only_by_owner)
-    tx.guard_rule(
-      "a member has at most 100 sites",
-      sites.count_by(it => it.owner, tx.user_id) <= max_sites_per_owner,
-      message: "You have too many sites.",
-    )
-
-    goes_with_site = sites.all_changes(
-      before.sites,
-      (id, _, _) => sites.has(id) != traffic.discarded.has(id),
-    ) and traffic.discarded.all_changes(before.traffic.discarded, (id, _, _) => not sites.has(id))
-    tx.guard_rule("a site's traffic is discarded when it's deleted, and only then", goes_with_site)
-
-    only_invited = guests.all_changes(before.guests, ((site_id, member_id), _, guest) => {
-      before.sites.get(site_id)?.owner == tx.user_id or (guest is none and member_id == tx.user_id)
-    })
-
-    tx.guard_rule("only a site's owner changes its guests, though a guest may leave", only_invited)
-    few_enough = guests.all_changes(before.guests, ((site_id, _), _, _) => {
-      guests.count_under(site_id) <= max_guests_per_site
-    })
-
-    tx.guard_rule(
-      "a site has at most 100 guests",
-      few_enough,
-      message: "The site has too many guests.",
-    )
-
-    goals_by_owner = traffic.goals.all_changes(before.traffic.goals, ((site_id, _), _, _) => {
-      before.sites.get(site_id)?.owner == tx.user_id
-    })
-
-    tx.guard_rule("only a site's owner makes, changes or deletes a goal", goals_by_owner)
-    only_also = traffic.goals.all_changes(before.traffic.goals, (_, old_goal, new_goal) => {
-      (some(was), some(goal)) = (old_goal, new_goal) else return true
-      goal.may_follow(was)
-    })
-
-    tx.guard_rule("a goal changes only in its steps' other pages", only_also)
-    few_goals = traffic.goals.all_changes(before.traffic.goals, ((site_id, _), _, _) => {
-      traffic.goals.count_under(site_id) <= max_goals_per_site
-    })
-
-    tx.guard_rule("a site has at most 20 goals", few_goals, message: "The site has too many goals.")
+    after.guard_sites(before, edit tx)
+    after.guard_guests(before, edit tx)
   }
+}
+
+fn State.guard_sites(self, before: State, edit tx: Tx) {
+  only_by_owner = @sites.all_changes(before.sites, (_, old_site, new_site) => {
+    match (old_site, new_site) {
+      (none, some(site)) | (some(site), none) => site.owner == tx.user_id
+      else => old_site == new_site
+    }
+  })
+
+  tx.guard_rule("only its owner adds or removes a site, and nobody edits one", only_by_owner)
+  tx.guard_rule(
+    "a member has at most 100 sites",
+    @sites.count_by(it => it.owner, tx.user_id) <= max_sites_per_owner,
+    message: "You have too many sites.",
+  )
+
+  discarded = @traffic.discarded
+  goes_with_site = @sites.all_changes(
+    before.sites,
+    (id, _, _) => @sites.has(id) != discarded.has(id),
+  ) and discarded.all_changes(before.traffic.discarded, (id, _, _) => not @sites.has(id))
+  tx.guard_rule("a site's traffic is discarded when it's deleted, and only then", goes_with_site)
+}
+
+fn State.guard_guests(self, before: State, edit tx: Tx) {
+  only_invited = @guests.all_changes(before.guests, ((site_id, member_id), _, guest) => {
+    before.sites.get(site_id)?.owner == tx.user_id or (guest is none and member_id == tx.user_id)
+  })
+
+  tx.guard_rule("only a site's owner changes its guests, though a guest may leave", only_invited)
+  few_enough = @guests.all_changes(before.guests, ((site_id, _), _, _) => {
+    @guests.count_under(site_id) <= max_guests_per_site
+  })
+
+  tx.guard_rule(
+    "a site has at most 100 guests",
+    few_enough,
+    message: "The site has too many guests.",
+  )
 }

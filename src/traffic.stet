@@ -11,6 +11,7 @@ part traffic/goals, traffic/aliases, traffic/rules
 import codec
 import sha256
 import time { Date }
+import server/api_keys
 import server/saved_state { Tx }
 import server/store
 import ./calendar { Calendar }

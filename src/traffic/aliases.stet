@@ -31,11 +31,3 @@ fn Traffic.long_page_of(self, stored: TotalKey) -> Text? {
   if not stored.3.starts_with("#") { return none }
   @long_pages.get((stored.0, stored.1, stored.3)) else panic("an alias is saved with its page")
 }
-
-fn Traffic.guard_aliases(self, before: Traffic, edit tx: Tx) {
-  stay_true = @long_pages.all_changes(before.long_pages, ((site_id, _, alias), _, page) => {
-    before.discarded.has(site_id) or (page is some(name) and alias_of(name) == alias)
-  })
-
-  tx.guard_rule("an alias always stands for its own page", stay_true)
-}

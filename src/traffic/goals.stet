@@ -104,44 +104,3 @@ fn merged(take stored: Funnel?, gain: Funnel) -> Funnel {
   funnel.merge(gain)
   funnel
 }
-
-fn Traffic.guard_goals(self, before: Traffic, edit tx: Tx) {
-  starts_in_time = @goals.all_changes(before.goals, ((site_id, _), old_goal, new_goal) => {
-    (none, some(goal)) = (old_goal, new_goal) else return true
-    @days_from(site_id, goal.first_date).all(((_, day)) => day.closing_steps == 0 and day.has_times)
-  })
-
-  tx.guard_rule("a goal starts after every day that has closed or lacks times", starts_in_time)
-  reaches_open_days = @goals.all_changes(before.goals, ((site_id, _), old_goal, new_goal) => {
-    (some(was), some(goal)) = (old_goal, new_goal) else return true
-    @days_from(site_id, goal.first_date).all((((_, date), day)) => {
-      if day.is_open(tx.now) { return goal.steps_on(date) == goal.steps }
-      day.in_totals == day.views or goal.steps_on(date) == was.steps_on(date)
-    })
-  })
-
-  tx.guard_rule("a change to a step reaches every open day, and no closed one", reaches_open_days)
-  goes_with_goal = @goals.all_changes(before.goals, (_, old_goal, new_goal) => {
-    was = old_goal else return true
-    new_goal?.id == was.id or @discarded.has(was.id)
-  })
-    and @discarded.all_changes(before.discarded, (id, _, _) => {
-      @goals.count_by(it => it.id, id) == 0 and @goals.count_under(id) == 0
-    })
-
-  tx.guard_rule("a goal is discarded when it or its site is deleted, and only then", goes_with_goal)
-}
-
-fn Traffic.guard_funnels(self, before: Traffic, gains: Map<FunnelKey, Funnel>, edit tx: Tx) {
-  var changed = 0
-  as_expected = @funnels.all_changes(before.funnels, (key, old_funnel, new_funnel) => {
-    if before.discarded.has(key.0) { return new_funnel is none }
-    changed += 1
-    gains.get(key) is some(gain) and new_funnel == merged(old_funnel, gain)
-  })
-
-  tx.guard_rule(
-    "a goal's funnels change only by the visits that left its days' trails",
-    as_expected and changed == gains.size,
-  )
-}

@@ -1,13 +1,10 @@
-// The rules that every change to the traffic has to follow. `State.rules` runs them.
+// The rules that every change to the traffic or the goals has to follow. `State.rules` calls each
+// of the three pub functions. In all of these, `self` is the traffic after the change.
 part of traffic
 
-// Whether `rule` is true of each site that has gained views since `before`.
-pub fn Traffic.all_sites_with_new_views(self, before: Traffic, rule: fn(Str) -> Bool) -> Bool {
-  @days.all_changes(before.days, ((site_id, _), old_day, new_day) => {
-    (new_day?.views else 0) <= (old_day?.views else 0) or rule(site_id)
-  })
-}
+const max_goals_per_site = 20
 
+// This one is proved of every route and job, as well as checked.
 pub fn Traffic.keeps_days_closed(self, before: Traffic) -> Bool {
   @days.all_changes(before.days, (_, old_day, new_day) => {
     (some(was), some(day)) = (old_day, new_day) else return true
@@ -22,7 +19,25 @@ fn Day.may_follow(self, was: Day) -> Bool {
     and (was.closing_steps == 0 or @views == was.views)
 }
 
-// The other rules for a change from `before` to this. They leave out discarded sites.
+// Who may make a change. `owner_of` gives a site's owner, as it was before the change.
+pub fn Traffic.guard_authors(self, before: Traffic, edit tx: Tx, owner_of: fn(Str) -> Text?) {
+  by_own_key = @days.all_changes(before.days, ((site_id, _), old_day, new_day) => {
+    (new_day?.views else 0) <= (old_day?.views else 0) or is_made_by_key_of(tx, site_id)
+  })
+
+  tx.guard_rule("only one of a site's own keys adds views to it", by_own_key)
+  by_owner =
+    @goals.all_changes(before.goals, ((site_id, _), _, _) => owner_of(site_id) == tx.user_id)
+  tx.guard_rule("only a site's owner makes, changes or deletes a goal", by_owner)
+}
+
+// The library names a key's caller "key:" and its id, and no member has such an id.
+fn is_made_by_key_of(tx: Tx, site_id: Str) -> Bool {
+  key_id = tx.caller_id.strip_prefix("key:") else return false
+  api_keys.list(tx.members, :team(site_id)).any(key => key.id == key_id and not key.revoked)
+}
+
+// What a change may do, whoever makes it. A discarded site's or goal's rows may be purged.
 pub fn Traffic.guard_rules(self, before: Traffic, edit tx: Tx) {
   // A new table needs rules too.
   Traffic { days: _, trails: _, totals: _, discarded: _, goals: _, funnels: _, long_pages: _ } =
@@ -33,6 +48,7 @@ pub fn Traffic.guard_rules(self, before: Traffic, edit tx: Tx) {
   @guard_totals(before, trails.moved.totals, edit tx)
   @guard_aliases(before, edit tx)
   @guard_goals(before, edit tx)
+  @guard_goal_edits(before, edit tx)
   @guard_funnels(before, trails.moved.funnels, edit tx)
 }
 
@@ -160,4 +176,68 @@ fn Traffic.day_growth(self, before: Traffic, amount: fn(Day) -> Int) -> Map<DayK
   })
 
   grown
+}
+
+fn Traffic.guard_aliases(self, before: Traffic, edit tx: Tx) {
+  stay_true = @long_pages.all_changes(before.long_pages, ((site_id, _, alias), _, page) => {
+    before.discarded.has(site_id) or (page is some(name) and alias_of(name) == alias)
+  })
+
+  tx.guard_rule("an alias always stands for its own page", stay_true)
+}
+
+// The rules for making and deleting goals.
+fn Traffic.guard_goals(self, before: Traffic, edit tx: Tx) {
+  starts_in_time = @goals.all_changes(before.goals, ((site_id, _), old_goal, new_goal) => {
+    (none, some(goal)) = (old_goal, new_goal) else return true
+    @days_from(site_id, goal.first_date).all(((_, day)) => day.closing_steps == 0 and day.has_times)
+  })
+
+  tx.guard_rule("a goal starts after every day that has closed or lacks times", starts_in_time)
+  goes_with_goal = @goals.all_changes(before.goals, (_, old_goal, new_goal) => {
+    was = old_goal else return true
+    new_goal?.id == was.id or @discarded.has(was.id)
+  })
+    and @discarded.all_changes(before.discarded, (id, _, _) => {
+      @goals.count_by(it => it.id, id) == 0 and @goals.count_under(id) == 0
+    })
+
+  tx.guard_rule("a goal is discarded when it or its site is deleted, and only then", goes_with_goal)
+  few_enough = @goals.all_changes(before.goals, ((site_id, _), _, _) => {
+    @goals.count_under(site_id) <= max_goals_per_site
+  })
+
+  tx.guard_rule("a site has at most 20 goals", few_enough, message: "The site has too many goals.")
+}
+
+fn Traffic.guard_goal_edits(self, before: Traffic, edit tx: Tx) {
+  only_also = @goals.all_changes(before.goals, (_, old_goal, new_goal) => {
+    (some(was), some(goal)) = (old_goal, new_goal) else return true
+    goal.may_follow(was)
+  })
+
+  tx.guard_rule("a goal changes only in its steps' other pages", only_also)
+  reaches_open_days = @goals.all_changes(before.goals, ((site_id, _), old_goal, new_goal) => {
+    (some(was), some(goal)) = (old_goal, new_goal) else return true
+    @days_from(site_id, goal.first_date).all((((_, date), day)) => {
+      if day.is_open(tx.now) { return goal.steps_on(date) == goal.steps }
+      day.in_totals == day.views or goal.steps_on(date) == was.steps_on(date)
+    })
+  })
+
+  tx.guard_rule("a change to a step reaches every open day, and no closed one", reaches_open_days)
+}
+
+fn Traffic.guard_funnels(self, before: Traffic, gains: Map<FunnelKey, Funnel>, edit tx: Tx) {
+  var changed = 0
+  as_expected = @funnels.all_changes(before.funnels, (key, old_funnel, new_funnel) => {
+    if before.discarded.has(key.0) { return new_funnel is none }
+    changed += 1
+    gains.get(key) is some(gain) and new_funnel == merged(old_funnel, gain)
+  })
+
+  tx.guard_rule(
+    "a goal's funnels change only by the visits that left its days' trails",
+    as_expected and changed == gains.size,
+  )
 }
