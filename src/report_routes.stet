@@ -86,7 +86,7 @@ fn is_final(state: State, viewer: Viewer, from: Date, to: Date, now: Moment) -> 
 
   // A day with no views has no row to close, and its first view may be being saved right now.
   is_settled = days.has((viewer.site_id, to)) or closes_at <= state.settled_at
-  closes_at <= now and is_settled and days.all((_, day) => day.closing_steps > 0)
+  closes_at <= now and is_settled and days.all((_, day) => day.stage() is not :pending)
 }
 
 // Filters are cleaned as views are, so any spelling of a page finds it.

@@ -205,6 +205,15 @@ test "a deleted site's day may take a step of closing before it's purged" {
     == ""
 }
 
+test "a day's closing goes through its stages in order" {
+  var traffic = Traffic()
+  _ = traffic.record("s", [arrival(1), arrival(2)], noon)
+  for stage in Stage.all {
+    expect traffic.days.get(("s", date))?.stage() == stage
+    traffic.close_some(("s", date), step_size: 1)
+  }
+}
+
 test "a day that has begun to close takes no view, even if the clock goes back" {
   var traffic = Traffic()
   _ = traffic.record("s", [arrival(1), arrival(2)], noon)

@@ -9,8 +9,8 @@ pub fn Traffic.close_some(edit self, key: DayKey, step_size: Int = usual_step_si
   var gains = Gains {}, emptied = List<TrailKey>(), partway: Partway? = none
   @walk_trails(key, (trail_key, trail) => {
     views = trail.counted_views()
-    var moved = day.moved_from(trail_key.2)
-    while moved < views.size and not gains.fill_step(step_size) {
+    var moved = day.moved_views_of(trail_key.2)
+    while moved < views.size and not gains.is_enough_for(step_size) {
       @count(edit gains, trail_key, views[moved..moved + 1])
       moved += 1
     }
@@ -21,7 +21,7 @@ pub fn Traffic.close_some(edit self, key: DayKey, step_size: Int = usual_step_si
       emptied.push(trail_key)
     }
 
-    not gains.fill_step(step_size)
+    not gains.is_enough_for(step_size)
   })
 
   for trail_key in emptied { @trails.remove(trail_key) }
@@ -52,7 +52,7 @@ data Gains {
 }
 
 // A view can need three totals of its own. Goals multiply those, so they shorten the step.
-fn Gains.fill_step(self, step_size: Int) -> Bool {
+fn Gains.is_enough_for(self, step_size: Int) -> Bool {
   @views >= step_size or @totals.size + @funnels.size >= 3 * step_size
 }
 

@@ -1,7 +1,8 @@
 // A site's day, and how far its closing has got.
 part of traffic
 
-// A day on which a site had views. `in_totals` of them have moved into its totals.
+// A day on which a site had views. Closing has moved `in_totals` of them into its totals, in
+// `closing_steps` steps.
 pub data Day {
   views: Size = 0,
   closes_at: Moment,
@@ -16,12 +17,24 @@ pub data Day {
 // it stays as it is until they all are, since a goal needs the whole of a visit.
 pub data Partway { visitor: u64, views: Size }
 
-fn Day.moved_from(self, visitor: u64) -> Size {
+// How far a day's closing has got. It never goes back, even if the clock does.
+pub type Stage = pending | under_way | finished
+
+pub fn Day.stage(self) -> Stage {
+  if @closing_steps == 0 { return :pending }
+  if @in_totals < @views { :under_way } else { :finished }
+}
+
+// Whether it takes views. It stops at its closing time, even if the job that closes it is late.
+pub fn Day.is_open(self, now: Moment) -> Bool { @stage() is :pending and now < @closes_at }
+
+// How many of the views in this visitor's trail are in the totals already.
+fn Day.moved_views_of(self, visitor: u64) -> Size {
   if @partway is some(begun) and begun.visitor == visitor { begun.views } else { 0 }
 }
 
-// A day that has begun to close stays closed, even if the clock is set back.
-pub fn Day.is_open(self, now: Moment) -> Bool { @closing_steps == 0 and now < @closes_at }
+// A job's step has to change the time at which its row is due, so each one adds a millisecond.
+fn Day.next_step_at(self) -> Moment { @closes_at + 1ms * @closing_steps }
 
 pub data DayIndexes { closing: store.Due }
 
@@ -40,7 +53,6 @@ pub DayIndexes is store.Indexes<DayKey, Day> {
       any at: Moment { @closing.index.has(at) }
     }
 
-    // A step has to change its row's time.
-    if day.in_totals < day.views { @closing.add(day.closes_at + 1ms * day.closing_steps) }
+    if day.stage() is not :finished { @closing.add(day.next_step_at()) }
   }
 }

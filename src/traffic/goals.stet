@@ -53,7 +53,7 @@ pub fn Traffic.set_also(edit self, key: GoalKey, index: Size, also: Also, now: M
 
   goal = @goals.get(key) else panic("the caller found the goal")
   closing = @days_from(key.0, goal.first_date)
-    .filter(((_, day)) => not day.is_open(now) and day.in_totals < day.views)
+    .filter(((_, day)) => not day.is_open(now) and day.stage() is not :finished)
   changed = goal.with_also(index, also, closing.map((((_, date), _)) => date))
   @goals.put(key, changed)
   changed

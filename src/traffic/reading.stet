@@ -10,7 +10,7 @@ pub fn Traffic.days_between(self, site_id: Str, from: Date, to: Date) -> Map<Day
 pub fn Traffic.each_trail(self, site_id: Str, date: Date, take_in: fn(u64, [CountedView])) {
   day = @days.get((site_id, date))
   @walk_trails((site_id, date), ((_, _, visitor), trail) => {
-    take_in(visitor, trail.counted_views()[(day?.moved_from(visitor) else 0)..])
+    take_in(visitor, trail.counted_views()[(day?.moved_views_of(visitor) else 0)..])
     true
   })
 }

@@ -68,8 +68,8 @@ fn Traffic.guard_days(self, before: Traffic, edit tx: Tx) {
 
   closes_on_time = @days.all_changes(before.days, (_, old_day, new_day) => {
     day = new_day else return true
-    if day.closing_steps == 0 { return day.in_totals == 0 }
-    (old_day?.closing_steps else 0) > 0 or tx.now >= day.closes_at
+    if day.stage() is :pending { return day.in_totals == 0 }
+    old_day?.stage() is some(:under_way | :finished) or tx.now >= day.closes_at
   })
 
   tx.guard_rule("a day doesn't begin to close before its time", closes_on_time)
@@ -79,7 +79,8 @@ fn Traffic.guard_days(self, before: Traffic, edit tx: Tx) {
 fn Traffic.guard_goals(self, before: Traffic, edit tx: Tx) {
   starts_in_time = @goals.all_changes(before.goals, ((site_id, _), old_goal, new_goal) => {
     (none, some(goal)) = (old_goal, new_goal) else return true
-    @days_from(site_id, goal.first_date).all(((_, day)) => day.closing_steps == 0 and day.has_times)
+    @days_from(site_id, goal.first_date)
+      .all(((_, day)) => day.stage() is :pending and day.has_times)
   })
 
   tx.guard_rule("a goal starts after every day that has closed or lacks times", starts_in_time)
@@ -110,7 +111,7 @@ fn Traffic.guard_goal_edits(self, before: Traffic, edit tx: Tx) {
     (some(was), some(goal)) = (old_goal, new_goal) else return true
     @days_from(site_id, goal.first_date).all((((_, date), day)) => {
       if day.is_open(tx.now) { return goal.steps_on(date) == goal.steps }
-      day.in_totals == day.views or goal.steps_on(date) == was.steps_on(date)
+      day.stage() is :finished or goal.steps_on(date) == was.steps_on(date)
     })
   })
 
@@ -149,7 +150,7 @@ fn Traffic.guard_partway(self, before: Traffic, edit moved: Gains, edit tx: Tx) 
     begun = day?.partway else return true
     key: TrailKey = (site_id, date, begun.visitor)
     trail = @trails.get(key) else return false
-    if not before.moved_from(key) <= begun.views < trail.view_count() { return false }
+    if not before.first_unmoved(key) <= begun.views < trail.view_count() { return false }
     before.count_up_to(edit moved, key, trail, begun.views)
     true
   })
@@ -157,13 +158,14 @@ fn Traffic.guard_partway(self, before: Traffic, edit moved: Gains, edit tx: Tx) 
   tx.guard_rule("closing only goes forward through a trail that's there", goes_forward)
 }
 
-fn Traffic.moved_from(self, key: TrailKey) -> Size {
-  @days.get((key.0, key.1))?.moved_from(key.2) else 0
+// The position of the first of a trail's counted views that isn't in the totals yet.
+fn Traffic.first_unmoved(self, key: TrailKey) -> Size {
+  @days.get((key.0, key.1))?.moved_views_of(key.2) else 0
 }
 
 // Counts those of a trail's first `end` views that aren't in the totals yet.
 fn Traffic.count_up_to(self, edit gains: Gains, key: TrailKey, trail: Trail, end: Int) {
-  @count(edit gains, key, trail.counted_views()[@moved_from(key)..end])
+  @count(edit gains, key, trail.counted_views()[@first_unmoved(key)..end])
 }
 
 fn Traffic.guard_totals(self, before: Traffic, moved: Map<TotalKey, Tally>, edit tx: Tx) {
