@@ -210,9 +210,7 @@ fn State.views_in_trails(self) -> Int {
 fn State.traffic_rows(self) -> Int {
   var rows = @traffic.days_between("s", date, date).size
   @traffic.each_trail("s", date, (_, _) => rows += 1)
-  for detail in Detail.all {
-    @traffic.each_total("s", date, detail, none, (_, _, _) => rows += 1)
-  }
+  for detail in Detail.all { @traffic.each_total("s", date, detail, none, _ => rows += 1) }
 
   rows
 }

@@ -154,14 +154,13 @@ type Amount = view(visitor: u64, part: Part) | total(read Tally) | funnel(read F
 
 fn each_piece(traffic: Traffic, site_id: Str, question: Question, take_in: fn(Piece)) {
   for (_, date), _ in traffic.days_between(site_id, question.from, question.to) {
-    traffic.each_total(site_id, date, question.detail(), question.page, (key, page, tally) => {
-      source = totals.source_in(key)
-      piece = Piece { date, page, source, amount: :total(tally) }
+    traffic.each_total(site_id, date, question.detail(), question.page, total => {
+      piece = Piece { date, page: total.page, source: total.source, amount: :total(total.tally) }
       if not question.keeps(piece) { return }
       take_in(piece)
       if question.goal is some(goal)
-          and tally.visits > 0
-          and traffic.funnel_of(goal, key) is some(funnel) {
+          and total.tally.visits > 0
+          and traffic.funnel_of(goal, total) is some(funnel) {
         take_in(Piece { ..piece, amount: :funnel(funnel) })
       }
     })

@@ -2,7 +2,7 @@
 // reads one row for each thing that it has to tell apart, and no more.
 import time { Date }
 import ./sketch { Register }
-import ./source { Channel, Source }
+import ./source { Source }
 import ./tally { Tally }
 import ./visits { CountedView, Part }
 
@@ -21,14 +21,26 @@ pub table detail_for(needs_page: Bool, needs_source: Bool) -> Detail {
   true  | true  => :page_and_source
 }
 
-// The site's id, the date, the detail's name, the page, the source's name and the channel's name.
-// The parts that the detail doesn't have are "".
-pub type TotalKey = (Text, Date, Text, Text, Text, Text)
+// Which views a total counts. The parts that its detail doesn't have are "".
+// traffic/stored_totals.stet turns this into the key that the total is saved under.
+pub data TotalKey {
+  site_id: Text,
+  date: Date,
+  detail: Text,
+  page: Text,
+  source: Text,
+  channel: Text,
+}
 
 pub fn Detail.key(self, site_id: Str, date: Date, page: Str, source: Source) -> TotalKey {
-  name = if @has_source { source.name[..] } else { "" }
-  channel = if @has_source { source.channel.name } else { "" }
-  (site_id, date, @name, if @has_page { page } else { "" }, name, channel)
+  TotalKey {
+    site_id,
+    date,
+    detail: @name,
+    page: if @has_page { page } else { "" },
+    source: if @has_source { source.name[..] } else { "" },
+    channel: if @has_source { source.channel.name } else { "" },
+  }
 }
 
 pub fn add_views(
@@ -117,7 +129,7 @@ fn add_view(
 
   for at, detail in Detail.all {
     invariant every other: TotalKey {
-      if is_about(other, site_id, date, view) and position_of(other.2) < at {
+      if is_about(other, site_id, date, view) and position_of(other.detail) < at {
         totals.get(other) is some(total)
           and has_counted(total, (old totals).get(other), visitor, view.part)
       } else {
@@ -126,26 +138,26 @@ fn add_view(
     }
 
     key = detail.key(site_id, date, view.page, view.source)
-    prove is_about(key, site_id, date, view) and position_of(key.2) == at
+    prove is_about(key, site_id, date, view) and position_of(key.detail) == at
     prove every other: TotalKey {
-      if is_about(other, site_id, date, view) and position_of(other.2) == at { other == key }
+      if is_about(other, site_id, date, view) and position_of(other.detail) == at { other == key }
     }
 
     totals.get_or_insert_by(key, () => Tally()).count(visitor, view.part)
   }
 }
 
-// This spells out the stored keys, which saved totals depend on.
+// This spells out the parts of the stored keys, which saved totals depend on.
 spec fn is_about(key: TotalKey, site_id: Str, date: Date, view: CountedView) -> Bool {
-  (has_no_page, has_its_page) = (key.3 == "", key.3 == view.page)
-  has_no_source = key.4 == "" and key.5 == ""
-  has_its_source = key.4 == view.source.name and key.5 == view.source.channel.name
-  key.0 == site_id
-    and key.1 == date
-    and ((key.2 == "whole_day" and has_no_page and has_no_source)
-      or (key.2 == "page" and has_its_page and has_no_source)
-      or (key.2 == "source" and has_no_page and has_its_source)
-      or (key.2 == "page_and_source" and has_its_page and has_its_source))
+  (has_no_page, has_its_page) = (key.page == "", key.page == view.page)
+  has_no_source = key.source == "" and key.channel == ""
+  has_its_source = key.source == view.source.name and key.channel == view.source.channel.name
+  key.site_id == site_id
+    and key.date == date
+    and ((key.detail == "whole_day" and has_no_page and has_no_source)
+      or (key.detail == "page" and has_its_page and has_no_source)
+      or (key.detail == "source" and has_no_page and has_its_source)
+      or (key.detail == "page_and_source" and has_its_page and has_its_source))
 }
 
 spec fn rank_in(total: Tally?, register: Register) -> Int { total?.rank(register) else 0 }
@@ -169,13 +181,4 @@ spec fn has_counted(total: Tally, before: Tally?, visitor: u64, part: Part) -> B
     }
 }
 
-pub fn is_whole_day(key: TotalKey) -> Bool { key.2 == Detail.whole_day.name }
-
-pub fn page_in(key: TotalKey) -> Str? {
-  if key.3.is_empty() { none } else { key.3 }
-}
-
-pub fn source_in(key: TotalKey) -> Source? {
-  if key.5.is_empty() { return none }
-  Source { name: key.4, channel: Channel.from_name(key.5) else panic("no channel is ever renamed") }
-}
+pub fn TotalKey.is_whole_day(self) -> Bool { @detail == Detail.whole_day.name }

@@ -6,7 +6,7 @@
 //
 // This file has the tables, and each part in traffic/ has one job that's done with them.
 part traffic/days, traffic/recording, traffic/closing, traffic/purging, traffic/reading
-part traffic/goals, traffic/aliases, traffic/rules
+part traffic/goals, traffic/stored_totals, traffic/rules
 
 import codec
 import sha256
@@ -18,6 +18,7 @@ import ./calendar { Calendar }
 import ./funnel { Funnel }
 import ./goal { Also, Goal, steps_reached }
 import ./intake { Arrival, Refusal }
+import ./source { Channel, Source }
 import ./tally { Tally }
 import ./totals { Detail, TotalKey }
 import ./visits { CountedView, Trail, View }
@@ -36,7 +37,7 @@ const views_per_walk = 400
 pub type Traffic {
   days: store.Table<DayKey, Day, store.InMemory, DayIndexes> = store.Table(),
   trails: store.Table<TrailKey, Trail, store.OnDisk> = store.Table(),
-  totals: store.Table<TotalKey, Tally, store.OnDisk> = store.Table(),
+  totals: store.Table<StoredKey, Tally, store.OnDisk> = store.Table(),
   pub readonly discarded: store.Table<Text, Discarded, store.InMemory, DiscardedIndexes> =
     store.Table(),
   pub readonly goals: store.Table<GoalKey, Goal, store.InMemory, GoalIndexes> = store.Table(),

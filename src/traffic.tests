@@ -3,7 +3,6 @@ import json
 import ./goal { Step }
 import ./report { Grouping, Question }
 import ./site { Site }
-import ./source { Channel, Source }
 import ./state { State }
 import ./visits { Part }
 
@@ -133,7 +132,7 @@ fn tally_of(views: [(u64, Part)]) -> Tally {
 }
 
 test "the rules refuse a closing that gets any total's visits, bounces or visitors wrong" {
-  key: TotalKey = each(
+  key: StoredKey = each(
     ("s", date, "whole_day", "", "", ""),
     ("s", date, "page", "/", "", ""),
     ("s", date, "source", "", "(direct)", "direct"),
@@ -451,7 +450,7 @@ fn conversions_by(visitors: [u64]) -> Funnel {
 
 test "the rules refuse a closing that gets any funnel's visits or converters wrong" {
   total = each(Detail.all).key("s", date, "/", arrival(1).view.source)
-  key: FunnelKey = ("g", date, digest_of(total))
+  key: FunnelKey = ("g", date, digest_of(stored_key(total, total.page)))
   right = conversions_by([1, 2])
   for stored in [
     some(right),
@@ -536,7 +535,7 @@ test "no total is saved under a long key, whatever its page and source" (
   _ = traffic.record("s", [Arrival { ..arrival(1), view: View { at: noon, page, source } }], noon)
   traffic.close_some(("s", date))
   keys = traffic.totals.all().keys()
-  expect keys.size == 4 and keys.all(key => key.3.size + key.4.size <= 512)
+  expect keys.size == 4 and keys.all(((_, _, _, alias, name, _)) => alias.size + name.size <= 512)
 }
 
 test "a page is found by the alias that it was saved under" {
@@ -565,7 +564,8 @@ test "the rules refuse to change or lose an alias's page, or to save a total und
 // Saves the totals and the funnels of the goal "g" as they were before there were aliases.
 fn Traffic.spell_out_totals(edit self) {
   for (key, tally) in @totals.all().to_list() {
-    whole = with_page(key, @long_page_of(key) else continue)
+    var whole = copy key
+    whole.3 = @long_page_of(key) else continue
     @totals.remove(key)
     @totals.put(whole, tally)
     funnel = @funnels.get(("g", date, digest_of(key))) else continue

@@ -25,13 +25,7 @@ pub fn Traffic.close_some(edit self, key: DayKey, step_size: Int = usual_step_si
   })
 
   for trail_key in emptied { @trails.remove(trail_key) }
-  for total_key, tally in gains.totals {
-    stored_key = @shorten(total_key)
-    var total = @totals.get(stored_key) else Tally()
-    total.merge(tally)
-    @totals.put(stored_key, total)
-  }
-
+  for total, tally in gains.totals { @add_to_total(total, tally) }
   for funnel_key, funnel in gains.funnels {
     @funnels.put(funnel_key, merged(@funnels.get(funnel_key), funnel))
   }

@@ -11,9 +11,9 @@ type FunnelKey = (Text, Date, Digest)
 type Digest = [u8; 32]
 
 // This is part of the stored keys, so it can't change. Only the last part may hold a space.
-fn digest_of(total: TotalKey) -> Digest {
-  (_, _, detail, page, source, channel) = total
-  sha256.sha256("{detail} {page} {channel} {source}")
+fn digest_of(total: StoredKey) -> Digest {
+  (_, _, detail, alias, source, channel) = total
+  sha256.sha256("{detail} {alias} {channel} {source}")
 }
 
 pub data GoalIndexes { id: store.Index<Text> }
@@ -87,8 +87,7 @@ fn Traffic.count_for_goals(
       reached = steps_reached(goal.steps_on(date), view.visit.timed_views())
       if reached == 0 { continue }
       if digests.is_empty() {
-        alias = alias_of(view.page)
-        digests = Detail.all.map(detail => digest_of(detail.key(site_id, date, alias, view.source)))
+        digests = stored_keys_of(site_id, date, view).map(total => digest_of(total))
       }
 
       for digest in digests {

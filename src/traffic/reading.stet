@@ -1,4 +1,4 @@
-// What a report reads. package.stet says which modules may call these.
+// What a report reads, besides `each_total`. package.stet says which modules may call these.
 part of traffic
 
 // The days that had views, with both dates included.
@@ -15,35 +15,8 @@ pub fn Traffic.each_trail(self, site_id: Str, date: Date, take_in: fn(u64, [Coun
   })
 }
 
-// Reads a day's totals at one level of detail, for one page or for all. Each comes with its stored
-// key and its page, if the detail has one.
-pub fn Traffic.each_total(
-  self,
-  site_id: Str,
-  date: Date,
-  detail: Detail,
-  page: Str?,
-  take_in: fn(TotalKey, Str?, Tally),
-) {
-  name = page else {
-    for row in @totals.all().under((site_id, date, detail.name)) {
-      key = row.key()
-      long_page = @long_page_of(key)
-      take_in(key, if long_page is some(whole) { whole } else { totals.page_in(key) }, row.value())
-    }
-
-    return
-  }
-
-  // Totals from before there were aliases are under the page itself, and a day may have both kinds.
-  for spelling in Set.of([alias_of(name), name]) {
-    for row in @totals.all().under((site_id, date, detail.name, spelling)) {
-      take_in(row.key(), name, row.value())
-    }
-  }
-}
-
-// How far the visits got in the total with this stored key, or none if none reached the first step.
-pub fn Traffic.funnel_of(self, goal: Goal, total: TotalKey) -> Funnel? {
-  @funnels.get((goal.id, total.1, digest_of(total)))
+// How far this total's visits got in a goal, or none if none reached the first step.
+pub fn Traffic.funnel_of(self, goal: Goal, total: Total) -> Funnel? {
+  (_, date, _, _, _, _) = total.key
+  @funnels.get((goal.id, date, digest_of(total.key)))
 }

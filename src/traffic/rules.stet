@@ -171,7 +171,7 @@ fn Traffic.count_up_to(self, edit gains: Gains, key: TrailKey, trail: Trail, end
 fn Traffic.guard_totals(self, before: Traffic, moved: Map<TotalKey, Tally>, edit tx: Tx) {
   var taken = Map<DayKey, Int>()
   for key, tally in moved {
-    if totals.is_whole_day(key) { taken[(key.0, key.1)] = tally.views }
+    if key.is_whole_day() { taken[(key.site_id, key.date)] = tally.views }
   }
 
   tx.guard_rule(
@@ -190,8 +190,7 @@ fn Traffic.totals_gained_just(self, before: Traffic, gains: Map<TotalKey, Tally>
   _ = @totals.all_changes(before.totals, (key, old_total, new_total) => {
     if before.discarded.has(key.0) { return true }
     changed += 1
-    page = @long_page_of(key) else key.3
-    if key.3.size <= max_page_in_key and gains.get(with_page(key, page)) is some(gain) {
+    if @total_saved_as(key) is some(total) and gains.get(total) is some(gain) {
       var expected = old_total else Tally()
       expected.merge(gain)
       if new_total == expected { as_expected += 1 }
