@@ -137,9 +137,8 @@ pub fn Trail.add(edit self, take view: View) {
   spec before = old @visits
   spec when = (old view).at
 
-  // No view is lost or counted twice, and the new one is in a visit.
+  // No view is lost or counted twice.
   claim @visits.sum(views_in) == before.sum(views_in) + 1
-  claim any visit in @visits { visit.entry.at <= when <= visit.last_at }
 
   // The visits near it become one, which is a bounce only if there were none.
   claim @visits.size == before.size - count_near(before, when) + 1
@@ -153,7 +152,8 @@ pub fn Trail.add(edit self, take view: View) {
 
   claim every visit in before { is_near(visit, when) or @visits.has(visit) }
 
-  // The joined visit's entry is the earliest of its views, with that view's page and source.
+  // The new view is in the joined visit, whose entry is the earliest of its views, with that view's
+  // page and source.
   claim any visit in @visits { spans(visit, old view, before) }
 
   time = view.at

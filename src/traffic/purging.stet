@@ -6,9 +6,7 @@ pub data Discarded { next_step_at: Moment }
 pub data DiscardedIndexes { purging: store.Due }
 
 pub DiscardedIndexes is store.Indexes<Text, Discarded> {
-  fn add_keys(edit self, _site_id: Text, discarded: Discarded) {
-    @purging.add(discarded.next_step_at)
-  }
+  fn add_keys(edit self, _id: Text, discarded: Discarded) { @purging.add(discarded.next_step_at) }
 }
 
 // Has `purge_some` remove a deleted site's traffic, which may be too much for one change.
