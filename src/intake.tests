@@ -1,14 +1,10 @@
+import ./site { sample_site }
+
 const now = Moment.from_seconds(1_800_000_000)
 const usual_key: [u8; 16] = [0, 1, 2, 3, 4, 5, 6, 7, 8, 9, 10, 11, 12, 13, 14, 15]
 
 fn prepared(visitor: Str = "v", at: Moment? = none, key: [u8; 16] = usual_key) -> Arrival {
-  site = Site {
-    owner: "ann",
-    domain: "example.com",
-    time_zone: "America/Los_Angeles",
-    visitor_key: key,
-  }
-
+  site = sample_site(time_zone: "America/Los_Angeles", visitor_key: key)
   prepare(SentView { visitor, url: "/a/?b", referrer: none, at }, site, site.calendar(), now)
 }
 

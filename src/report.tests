@@ -3,11 +3,13 @@
 import time
 import server/saved_state
 import ./intake { Refusal, SentView }
-import ./site { Site }
+import ./report_lines { row_lines, total_line }
+import ./site { sample_site }
 
 // The model counts minutes from a midnight in the sites' time zone, which is 5:30 ahead of UTC.
 const minutes_per_day = 1_440
 const first_day = 20_000
+const model_site = sample_site(time_zone: "Asia/Kolkata", visitor_key: [7; 16])
 
 fn moment_at(minute: Int) -> Moment { Moment.epoch() + 24h * first_day - 330m + 1m * minute }
 fn date_at(day: Int) -> Date { Date.from_day_number(first_day + day) }
@@ -103,7 +105,7 @@ fn visits_reaching(placed: [Placed], steps: Int) -> List<Placed> {
   placed.filter(one => one.is_entry and one.progress >= steps)
 }
 
-// Views, visits, bounces and visitors, and then any goal's steps, conversions and converters. So
+// Views, visits, bounces and visitors, and then any goal's steps and converters. So
 // few visitors are estimated exactly.
 fn numbers_of(placed: [Placed], plan: [Stage]) -> Text {
   (visits, bounces) = (placed.count(one => one.is_entry), placed.count(one => one.visit_size == 1))
@@ -111,14 +113,14 @@ fn numbers_of(placed: [Placed], plan: [Stage]) -> Text {
   if plan.is_empty() { return usual }
   reached = List.filled_by(plan.size, step => visits_reaching(placed, step + 1).size)
   converters = visits_reaching(placed, plan.size).map(one => one.view.visitor)
-  "{usual} {reached} {converters.size} ~{Set.of(converters).size}"
+  "{usual} {reached} ~{Set.of(converters).size}"
 }
 
 fn label_of(one: Placed, by: Grouping) -> Text {
   match by {
     :date => "{date_at(one.view.day())}"
     :page | :entry_page => one.view.page
-    :source => "{one.origin.source} {one.origin.channel}"
+    :source => "{one.origin.channel} {one.origin.source}"
     :channel => one.origin.channel
   }
 }
@@ -138,7 +140,7 @@ fn expected_lines(
       and (question.channel?.name else one.origin.channel) == one.origin.channel
   })
 
-  var rows = List<(Int, Int, Text)>()
+  var rows = List<(Int, Int, Str, Text)>()
   for label in Set.of(kept.map(one => label_of(one, by))) {
     group = kept.filter(one => label_of(one, by) == label)
     visits = group.count(one => one.is_entry)
@@ -150,37 +152,22 @@ fn expected_lines(
       visits_reaching(group, plan.size).size
     }
 
-    rows.push((-conversions, -weight, "{label} {numbers_of(group, plan)}"))
+    // Sources that tie are in the order of their names, though a line begins with the channel.
+    name = if by is :source { group[0].origin.source } else { "" }
+    rows.push((-conversions, -weight, name, "{label} {numbers_of(group, plan)}"))
   }
 
   var lines: List<Text> = [numbers_of(kept, plan)]
-  for (_, _, line) in rows.sorted() { lines.push(line) }
+  for (_, _, _, line) in rows.sorted() { lines.push(line) }
   lines
 }
 
 fn actual_lines(traffic: Traffic, site_id: Str, question: Question) -> List<Text> {
-  found = json.parse(json.encode(answer(traffic, site_id, question, offset: 0, limit: 99)))
-  var lines: List<Text> = [line_of(found.at("total"))]
-  for row in found.at("rows").items() { lines.push(line_of(row)) }
-  lines
-}
-
-fn line_of(row: json.Node) -> Text {
-  labels = ["date", "page", "source", "channel"].filter_map(name => row.at(name).as_text())
-  counts = ["views", "visits", "bounces"].map(name => "{row.at(name).int()}")
-  usual: Text =
-    "{labels.join(" ")} {counts.join(" ")} ~{row.at("unique_visitors").at("estimate").int()}".trim()
-  conversions = row.at("conversions").opt_int() else return usual
-  reached = row.at("reached").items().map(visits => visits.int())
-  "{usual} {reached} {conversions} ~{row.at("unique_converters").at("estimate").int()}"
-}
-
-fn any_site() -> Site {
-  Site { owner: "ann", domain: "a.example", time_zone: "Asia/Kolkata", visitor_key: [7; 16] }
+  found = json.encode(answer(traffic, site_id, question, offset: 0, limit: 99))
+  [total_line(found)] + row_lines(found)
 }
 
 fn send(edit traffic: Traffic, view: Seen, now: Moment) -> Refusal? {
-  site = any_site()
   sent = SentView {
     visitor: "visitor-{view.visitor}",
     url: "{view.page}{view.origin.query}",
@@ -188,7 +175,10 @@ fn send(edit traffic: Traffic, view: Seen, now: Moment) -> Refusal? {
     at: moment_at(view.minute),
   }
 
-  arrival = intake.prepare(sent, site, site.calendar(), now) catch reason { return reason }
+  arrival = intake.prepare(sent, model_site, model_site.calendar(), now) catch reason {
+    return reason
+  }
+
   traffic.record(view.site.name, [arrival], now)[0]
 }
 
@@ -369,7 +359,7 @@ fn make_goal(
     also: stage.also.map(n => "/{n}"),
   })
 
-  first_date = traffic.first_goal_date("a", any_site().calendar(), moment_at(now))
+  first_date = traffic.first_goal_date("a", model_site.calendar(), moment_at(now))
   expect first_date == date_at(yesterday)
   traffic.add_goal(("a", "{name}"), Goal { id, steps, first_date })
 }

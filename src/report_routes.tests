@@ -3,6 +3,7 @@ import server/scenarios { Reply, TestClient, becomes_true, move_clock, set_disk_
 import ./scenes {
   add_server, add_site, post_views, rows_of, set_clock, sign_up, total_of, view_of, with_server,
 }
+import ./site { sample_site }
 
 with scenarios
 
@@ -78,10 +79,9 @@ test "a badly joined link's secret isn't part of its source" {
 }
 
 test "a filter asks for the whole of a name, which may have been saved before tags were cut" {
-  site = Site { owner: "ann", domain: "example.com", time_zone: "UTC", visitor_key: [0; 16] }
   name = each("news?token=abc", "news;id=7")
   wanted = Wanted { from: none, to: none, page: none, source: name, channel: none, by: none }
-  expect question_of(wanted, site, Moment.epoch()).source == name
+  expect question_of(wanted, sample_site(), Moment.epoch()).source == name
 }
 
 fn range_of(report: Reply) -> Text { "{report.text_at("from")} {report.text_at("to")}" }

@@ -4,6 +4,7 @@ import json
 import time
 import server/scenarios { Reply, TestClient, anonymous, as_user, checkpoint, move_clock, wait }
 import ./main as server
+import ./report_lines { row_lines, total_line }
 
 pub fn with_server(scene: fn()) { scenarios.run(server.main, scene) }
 
@@ -65,21 +66,6 @@ pub fn post_views(server: TestClient, views: [Text]) -> Reply {
   server.post("/views", "\{\"views\":[{views.join(",")}]}")
 }
 
-// Each row of a report as a line: its labels, and then its views, visits, bounces and visitors.
-// With a goal, it goes on to `reached` and the converters.
-pub fn rows_of(report: Reply) -> List<Text> {
-  json.parse(report.body).at("rows").items().map(row => {
-    labels = ["date", "page", "channel", "source"].filter_map(name => row.at(name).as_text())
-    "{labels.join(" ")} {numbers_of(row)}"
-  })
-}
-
-// The same numbers for a report's total.
-pub fn total_of(report: Reply) -> Text { numbers_of(json.parse(report.body).at("total")) }
-
-fn numbers_of(figures: json.Node) -> Text {
-  counts = ["views", "visits", "bounces"].map(name => "{figures.at(name).int()}")
-  usual = "{counts.join(" ")} ~{figures.at("unique_visitors").at("estimate").int()}"
-  converters = figures.at("unique_converters").at("estimate").opt_int() else return usual
-  "{usual} {figures.at("reached").items().map(visits => visits.int())} ~{converters}"
-}
+// A report's rows and its total, as report_lines.tests writes them.
+pub fn rows_of(report: Reply) -> List<Text> { row_lines(report.body) }
+pub fn total_of(report: Reply) -> Text { total_line(report.body) }

@@ -2,6 +2,7 @@
 // would notice if a rule were weakened or removed.
 import time { Date }
 import ./goal { Goal, Step }
+import ./site { sample_site }
 
 // Returns whether the rules let `user_id` make this edit, when Ann has the site "s", with Cy as its
 // guest and the goal "buy".
@@ -16,9 +17,7 @@ fn is_allowed(user_id: Str, make_edit: fn(edit State)) -> Bool {
   tx.broken_rule is none
 }
 
-fn put_site(edit state: State, id: Str, owner: Str) {
-  state.sites.put(id, Site { owner, domain: "example.com", time_zone: "UTC", visitor_key: [0; 16] })
-}
+fn put_site(edit state: State, id: Str, owner: Str) { state.sites.put(id, sample_site(owner)) }
 
 fn delete(edit state: State) {
   state.sites.remove("s")

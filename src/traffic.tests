@@ -2,7 +2,7 @@ import codec
 import json
 import ./goal { Step }
 import ./report { Grouping, Question }
-import ./site { Site }
+import ./site { sample_site }
 import ./state { State }
 import ./visits { Part }
 
@@ -370,8 +370,7 @@ fn Traffic.edit_goal(edit self, make_edit: fn(edit Goal)) {
 // Returns the rule of the whole State that the site's owner breaks by this edit, or "".
 fn broken_goal_rule(make_edit: fn(edit Goal)) -> Text {
   var before = State {}, tx = saved_state.fake_tx("ann", noon)
-  site = Site { owner: "ann", domain: "example.com", time_zone: "UTC", visitor_key: [0; 16] }
-  before.sites.put("s", site)
+  before.sites.put("s", sample_site())
   before.traffic.add_goal(("s", "any"), any_page("g"))
   var after = copy before
   after.traffic.edit_goal(make_edit)
