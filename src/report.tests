@@ -1,9 +1,9 @@
 // Compares what's accepted and reported with a plain list of views. The model is written from
 // README.md and NOTES.md, and calls none of the code that it checks.
 import time
-import server/saved_state
 import ./intake { Refusal, SentView }
 import ./report_lines { row_lines, total_line }
+import ./rule_checks { make_change }
 import ./site { sample_site }
 
 // The model counts minutes from a midnight in the sites' time zone, which is 5:30 ahead of UTC.
@@ -203,10 +203,7 @@ test "what's accepted and reported agrees with a plain list of views" (
   set_time_limit(120s)
   var traffic = Traffic(), views = List<Seen>(), now = 2 * minutes_per_day
   for step in steps {
-    before = copy traffic
     take_step(edit traffic, edit views, edit now, step)
-    expect_rules_kept(before, traffic, now)
-
     for asked in [filters.question(), Question { from: date_at(0), to: date_at(99) }] {
       for site in SiteId.all {
         for by in Grouping.all {
@@ -247,30 +244,28 @@ fn take_step(edit traffic: Traffic, edit views: List<Seen>, edit now: Int, step:
   }
 }
 
-fn expect_rules_kept(before: Traffic, after: Traffic, now: Int) {
-  var tx = saved_state.fake_tx("", moment_at(now))
-  after.guard_rules(before, edit tx)
-  expect tx.broken_rule is none
-}
-
 fn post(edit traffic: Traffic, edit views: List<Seen>, site: SiteId, batch: [Drawn], now: Int) {
-  for drawn in batch {
-    view = drawn.seen(site, now)
-    refusal = expected_refusal(view, now)
-    expect send(edit traffic, view, moment_at(now)) == refusal
-    if refusal is none { views.push(view) }
-  }
+  make_change(edit traffic, moment_at(now), after => {
+    for drawn in batch {
+      view = drawn.seen(site, now)
+      refusal = expected_refusal(view, now)
+      expect send(edit after, view, moment_at(now)) == refusal
+      if refusal is none { views.push(view) }
+    }
+  })
 }
 
 // Takes a step for each day that's due, as the server's job does.
 fn close_some(edit traffic: Traffic, now: Int, step_size: Int) {
-  for site in SiteId.all {
-    for key, day in traffic.days_between(site.name, date_at(0), date_at(99)) {
-      if day.closes_at <= moment_at(now) and day.in_totals < day.views {
-        traffic.close_some(key, step_size)
+  make_change(edit traffic, moment_at(now), after => {
+    for site in SiteId.all {
+      for key, day in after.days_between(site.name, date_at(0), date_at(99)) {
+        if day.closes_at <= moment_at(now) and day.in_totals < day.views {
+          after.close_some(key, step_size)
+        }
       }
     }
-  }
+  })
 }
 
 // Each of the site's goals is named by a number. `replace` deletes any that has it, and makes one.
@@ -301,23 +296,24 @@ test "a goal's figures agree with a plain list of views, whenever it's made or c
   var goals = Map<Few, ModelGoal>()
   make_goal(edit traffic, edit goals, 0, first_plan, "first", now)
   for i, round in rounds {
-    var before = copy traffic
     post(edit traffic, edit views, :a, round.batch, now)
-    change_goal(edit traffic, edit goals, round.change, now)
-    expect_rules_kept(before, traffic, now)
+    make_change(edit traffic, moment_at(now), after => {
+      change_goal(edit after, edit goals, round.change, now)
+    })
 
     // No one change may both delete a goal and make another of its name.
     if round.change is :replace(name, plan) {
-      before = copy traffic
-      make_goal(edit traffic, edit goals, name, plan, "goal-{i}", now)
-      expect_rules_kept(before, traffic, now)
+      make_change(edit traffic, moment_at(now), after => {
+        make_goal(edit after, edit goals, name, plan, "goal-{i}", now)
+      })
     }
 
-    before = copy traffic
     if round.waits { now += 720 }
     take_step(edit traffic, edit views, edit now, round.then)
-    for id in traffic.discarded.all().keys() { traffic.purge_some(id, step_size: 2) }
-    expect_rules_kept(before, traffic, now)
+    make_change(edit traffic, moment_at(now), after => {
+      for id in after.discarded.all().keys() { after.purge_some(id, step_size: 2) }
+    })
+
     for asked in [filters.question(), Question { from: date_at(0), to: date_at(99) }] {
       expect_same_reports(traffic, views.filter(view => view.site == :a), goals, asked)
     }

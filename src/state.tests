@@ -1,7 +1,10 @@
-// These tests break each rule in `State.rules` on purpose. The routes never do, so nothing else
-// would notice if a rule were weakened or removed.
+// These tests break the rules on sites and guests on purpose, and those on who may change a goal
+// and how many there may be. The routes never do, so nothing else would notice if one were weakened
+// or removed. traffic/rules.tests breaks the traffic's, and main.tests the one on a site's own
+// keys.
 import time { Date }
 import ./goal { Goal, Step }
+import ./rule_checks { broken_state_rule }
 import ./site { sample_site }
 
 // Returns whether the rules let `user_id` make this edit, when Ann has the site "s", with Cy as its
@@ -11,10 +14,7 @@ fn is_allowed(user_id: Str, make_edit: fn(edit State)) -> Bool {
   put_site(edit before, "s", "ann")
   put_guest(edit before, "s", "cy")
   add_goal(edit before, "s", "buy")
-  var after = copy before, tx = saved_state.fake_tx(user_id, Moment.epoch())
-  make_edit(edit after)
-  saved_state.run_rules(before, after, edit tx)
-  tx.broken_rule is none
+  broken_state_rule(before, user_id, Moment.epoch(), make_edit) == ""
 }
 
 fn put_site(edit state: State, id: Str, owner: Str) { state.sites.put(id, sample_site(owner)) }

@@ -2,6 +2,7 @@ import codec
 import json
 import ./goal { Step }
 import ./report { Grouping, Question }
+import ./rule_checks { broken_rule, broken_state_rule, make_change }
 import ./site { sample_site }
 import ./state { State }
 import ./visits { Part }
@@ -38,33 +39,34 @@ test "a view that's over its visitor's quota uses none of the day's bytes" {
     == [none, :visitor_full, none, :day_full]
 }
 
-// Returns the rule that this edit breaks, or "", when the site "s" has one view by visitor 1.
-fn broken_rule(now: Moment, make_edit: fn(edit Traffic)) -> Text {
-  var before = Traffic()
-  _ = before.record("s", [arrival(1)], noon)
-  broken_rule_after(before, now, make_edit)
-}
-
-fn broken_rule_after(before: Traffic, now: Moment, make_edit: fn(edit Traffic)) -> Text {
-  var after = copy before, tx = saved_state.fake_tx("", now)
-  make_edit(edit after)
-  after.guard_rules(before, edit tx)
-  tx.broken_rule.map(rule => "{rule.text()}") else ""
+// The site "s" has had one view, by visitor 1.
+fn one_view() -> Traffic {
+  var traffic = Traffic()
+  _ = traffic.record("s", [arrival(1)], noon)
+  traffic
 }
 
 test "the rules refuse a view for a closed day, and one that's lost or in no visit" {
-  expect broken_rule(noon, traffic => _ = traffic.record("s", [arrival(2)], noon)) == ""
-  expect broken_rule(closing_time, traffic => _ = traffic.record("s", [arrival(2)], noon))
-    .contains("while it's open")
-  expect broken_rule(noon, traffic => traffic = Traffic()).contains("never loses")
-  expect broken_rule(noon, traffic => traffic.trails.remove(("s", date, 1))).contains("its visits")
-  expect broken_rule(noon, traffic => _ = traffic.days.update(("s", date), day => day.views += 1))
+  expect broken_rule(one_view(), noon, traffic => _ = traffic.record("s", [arrival(2)], noon)) == ""
+  expect broken_rule(
+    one_view(),
+    closing_time,
+    traffic => _ = traffic.record("s", [arrival(2)], noon),
+  ).contains("while it's open")
+  expect broken_rule(one_view(), noon, traffic => traffic = Traffic()).contains("never loses")
+  expect broken_rule(one_view(), noon, traffic => traffic.trails.remove(("s", date, 1)))
     .contains("its visits")
+  expect broken_rule(
+    one_view(),
+    noon,
+    traffic => _ = traffic.days.update(("s", date), day => day.views += 1),
+  ).contains("its visits")
 }
 
 // The site "s" has had one view each by visitors 1 and 2, and the first has moved into its totals.
-fn half_closed() -> Traffic {
+fn half_closed(has_goal: Bool = false) -> Traffic {
   var traffic = Traffic()
+  if has_goal { traffic.add_goal(("s", "any"), any_page("g")) }
   _ = traffic.record("s", [arrival(1), arrival(2)], noon)
   traffic.close_some(("s", date), step_size: 1)
   traffic
@@ -74,52 +76,53 @@ fn Traffic.edit_day(edit self, make_edit: fn(edit Day)) {
   expect @days.update(("s", date), make_edit)
 }
 
-// Returns the rule of the whole State that this edit breaks, or "".
-fn broken_state_rule(make_edit: fn(edit Day)) -> Text {
-  before = State { traffic: half_closed() }
-  var after = copy before, tx = saved_state.fake_tx("", noon)
-  after.traffic.edit_day(make_edit)
-  saved_state.run_rules(before, after, edit tx)
-  tx.broken_rule.map(rule => "{rule.text()}") else ""
-}
-
 test "the rules refuse to reopen a day, or to move its closing time" {
+  before = State { traffic: half_closed() }
   shift = each(-1ms, 1ms)
-  expect broken_state_rule(day => day.closes_at += shift).contains("never moves")
-  expect broken_state_rule(day => day.closing_steps = 0).contains("never reopens")
-  expect broken_state_rule(day => day.views += 1).contains("never reopens")
-  expect broken_state_rule(day => day.closing_steps += 1) == ""
+  expect broken_state_rule(before, "", noon, after => {
+    after.traffic.edit_day(day => day.closes_at += shift)
+  }).contains("never moves")
+
+  expect broken_state_rule(before, "", noon, after => {
+    after.traffic.edit_day(day => day.closing_steps = 0)
+  }).contains("never reopens")
+
+  expect broken_state_rule(before, "", noon, after => after.traffic.edit_day(day => day.views += 1))
+    .contains("never reopens")
+  expect broken_state_rule(before, "", noon, after => {
+    after.traffic.edit_day(day => day.closing_steps += 1)
+  }) == ""
 }
 
 test "the rules refuse to close a day early, but let it finish if the clock goes back" {
-  expect broken_rule(closing_time - 1ms, traffic => traffic.close_some(("s", date)))
+  expect broken_rule(one_view(), closing_time - 1ms, traffic => traffic.close_some(("s", date)))
     .contains("before its time")
-  expect broken_rule(noon, traffic => {
+  expect broken_rule(one_view(), noon, traffic => {
     traffic.close_some(("s", date))
     traffic.edit_day(day => day.closing_steps = 0)
   }).contains("before its time")
 
-  expect broken_rule_after(half_closed(), noon, traffic => traffic.close_some(("s", date))) == ""
+  expect broken_rule(half_closed(), noon, traffic => traffic.close_some(("s", date))) == ""
 }
 
 test "the rules refuse to keep a visitor's hash once their views are in the totals" {
-  expect broken_rule(closing_time, traffic => {
+  expect broken_rule(one_view(), closing_time, traffic => {
     traffic.close_some(("s", date))
     traffic.trails.put(("s", date, 1), Trail())
   }).contains("only when it gains views")
 }
 
 test "the rules refuse totals that don't come from the day's trails" {
-  expect broken_rule(closing_time, traffic => traffic.close_some(("s", date))) == ""
+  expect broken_rule(one_view(), closing_time, traffic => traffic.close_some(("s", date))) == ""
   for key in [("s", date, "whole_day", "", "", ""), ("s", date, "page", "/", "", "")] {
-    expect broken_rule(closing_time, traffic => {
+    expect broken_rule(one_view(), closing_time, traffic => {
       var tally = Tally()
       tally.count(2, :bounce)
       traffic.totals.put(key, tally)
     }).contains("totals change only")
   }
 
-  expect broken_rule(closing_time, traffic => {
+  expect broken_rule(one_view(), closing_time, traffic => {
     traffic.close_some(("s", date))
     traffic.totals.remove(("s", date, "whole_day", "", "", ""))
   }).contains("totals change only")
@@ -149,7 +152,7 @@ test "the rules refuse a closing that gets any total's visits, bounces or visito
     tally_of([(1, :bounce)]),
     none,
   ] {
-    rule = broken_rule_after(half_closed(), closing_time, traffic => {
+    rule = broken_rule(half_closed(), closing_time, traffic => {
       traffic.close_some(("s", date))
       if total is some(tally) { traffic.totals.put(key, tally) } else { traffic.totals.remove(key) }
     })
@@ -159,7 +162,7 @@ test "the rules refuse a closing that gets any total's visits, bounces or visito
 }
 
 test "the rules refuse a closing that adds a total for a page that nobody saw" {
-  expect broken_rule(closing_time, traffic => {
+  expect broken_rule(one_view(), closing_time, traffic => {
     traffic.close_some(("s", date))
     traffic.totals.put(("s", date, "page", "/other", "", ""), tally_of([(1, :bounce)]))
   }).contains("totals change only")
@@ -169,7 +172,7 @@ test "the rules refuse to edit a closed day's trail, or to give it to another vi
   visitor: u64 = each(2, 3)
   var trail = Trail()
   trail.add(View { ..arrival(2).view, page: "/other" })
-  expect broken_rule_after(half_closed(), closing_time, traffic => {
+  expect broken_rule(half_closed(), closing_time, traffic => {
     traffic.trails.remove(("s", date, 2))
     traffic.trails.put(("s", date, visitor), trail)
   }).contains(if visitor == 2 { "only when it gains views" } else { "totals change only" })
@@ -187,7 +190,7 @@ test "the rules refuse a closing that loses its place in a trail" {
     Partway { visitor: 1, views: each(1, 2, 4, 5) },
   )
 
-  rule = broken_rule_after(traffic, closing_time, after => {
+  rule = broken_rule(traffic, closing_time, after => {
     after.close_some(("s", date), step_size: 1)
     after.edit_day(day => day.partway = partway)
   })
@@ -200,8 +203,7 @@ test "a deleted site's day may take a step of closing before it's purged" {
   _ = traffic.record("s", List.filled(4, arrival(1)), noon)
   traffic.discard("s", noon)
   step_size = each(1, 4)
-  expect broken_rule_after(traffic, closing_time, after => after.close_some(("s", date), step_size))
-    == ""
+  expect broken_rule(traffic, closing_time, after => after.close_some(("s", date), step_size)) == ""
 }
 
 test "a day's closing goes through its stages in order" {
@@ -264,9 +266,7 @@ test "neither the order of views nor any step of closing changes a report" (draw
   expect all_answers(backward) == answers
 
   while traffic.days.all_by(it => it.closing.index).limit(1).keys() is [due] {
-    expect broken_rule_after(traffic, noon + 999h, after => after.close_some(due, step_size: 1))
-      == ""
-    traffic.close_some(due, step_size: 1)
+    make_change(edit traffic, noon + 999h, after => after.close_some(due, step_size: 1))
     expect all_answers(traffic) == answers
   }
 
@@ -295,8 +295,7 @@ test "purging removes all of a site's rows, and no other site's" (drawn: List<Dr
   answers = all_answers(traffic)
   traffic.discard("s2", noon)
   while traffic.discarded.all().keys() is [id, ..] {
-    expect broken_rule_after(traffic, noon, after => after.purge_some(id, step_size: 2)) == ""
-    traffic.purge_some(id, step_size: 2)
+    make_change(edit traffic, noon, after => after.purge_some(id, step_size: 2))
   }
 
   expect traffic.sizes().map(size => size * 2) == sizes
@@ -338,57 +337,41 @@ test "the rules refuse a goal that starts on a day that has begun to close, or h
     traffic.edit_day(day => day = Day { views: 1, closes_at: closing_time })
   }
 
-  expect broken_rule_after(traffic, noon, after => after.add_goal(("s", "any"), any_page("g")))
+  expect broken_rule(traffic, noon, after => after.add_goal(("s", "any"), any_page("g")))
     .contains("starts after")
   next_day = Goal { ..any_page("g"), first_date: Date.from_day_number(1) }
-  expect broken_rule_after(traffic, noon, after => after.add_goal(("s", "any"), next_day)) == ""
-}
-
-fn half_closed_with_goal() -> Traffic {
-  var traffic = Traffic()
-  traffic.add_goal(("s", "any"), any_page("g"))
-  _ = traffic.record("s", [arrival(1), arrival(2)], noon)
-  traffic.close_some(("s", date), step_size: 1)
-  traffic
+  expect broken_rule(traffic, noon, after => after.add_goal(("s", "any"), next_day)) == ""
 }
 
 test "the rules refuse to keep a deleted goal's funnels, or to discard a live one's" {
-  (traffic, discarded) = (half_closed_with_goal(), Discarded { next_step_at: noon })
-  expect broken_rule_after(traffic, noon, after => _ = after.delete_goal(("s", "any"), noon)) == ""
-  expect broken_rule_after(traffic, noon, after => after.goals.remove(("s", "any")))
+  (traffic, discarded) = (half_closed(has_goal: true), Discarded { next_step_at: noon })
+  expect broken_rule(traffic, noon, after => _ = after.delete_goal(("s", "any"), noon)) == ""
+  expect broken_rule(traffic, noon, after => after.goals.remove(("s", "any")))
     .contains("is discarded")
   for id in ["g", "s"] {
-    expect broken_rule_after(traffic, noon, after => after.discarded.insert(id, discarded))
+    expect broken_rule(traffic, noon, after => after.discarded.insert(id, discarded))
       .contains("is discarded")
   }
 }
 
-fn Traffic.edit_goal(edit self, make_edit: fn(edit Goal)) {
-  expect @goals.update(("s", "any"), make_edit)
-}
-
-// Returns the rule of the whole State that the site's owner breaks by this edit, or "".
-fn broken_goal_rule(make_edit: fn(edit Goal)) -> Text {
-  var before = State {}, tx = saved_state.fake_tx("ann", noon)
-  before.sites.put("s", sample_site())
-  before.traffic.add_goal(("s", "any"), any_page("g"))
-  var after = copy before
-  after.traffic.edit_goal(make_edit)
-  saved_state.run_rules(before, after, edit tx)
-  tx.broken_rule.map(rule => "{rule.text()}") else ""
-}
-
 test "the rules refuse to change anything of a goal but its steps' other pages" {
-  expect broken_goal_rule(goal => goal.steps[0].also = ["/moved"]) == ""
-  expect broken_goal_rule(goal => goal.id = "h").contains("is discarded")
-  for rule in [
-    broken_goal_rule(goal => goal.steps[0].page = "/moved"),
-    broken_goal_rule(goal => goal.steps[0].below = false),
-    broken_goal_rule(goal => goal.steps = goal.steps + goal.steps),
-    broken_goal_rule(goal => goal.first_date = Date.from_day_number(1)),
-  ] {
-    expect rule.contains("changes only in")
-  }
+  goal = any_page("g")
+  var before = State {}
+  before.sites.put("s", sample_site(owner: "ann"))
+  before.traffic.add_goal(("s", "any"), goal)
+  step = goal.steps[0]
+  (edited, broken) = each(
+    (Goal { ..goal, steps: [Step { ..step, also: ["/moved"] }] }, ""),
+    (Goal { ..goal, id: "h" }, "is discarded"),
+    (Goal { ..goal, steps: [Step { ..step, page: "/moved" }] }, "changes only in"),
+    (Goal { ..goal, steps: [Step { ..step, below: false }] }, "changes only in"),
+    (Goal { ..goal, steps: [step, step] }, "changes only in"),
+    (Goal { ..goal, first_date: Date.from_day_number(1) }, "changes only in"),
+  )
+
+  rule =
+    broken_state_rule(before, "ann", noon, after => after.traffic.goals.put(("s", "any"), edited))
+  expect if broken == "" { rule == "" } else { rule.contains(broken) }
 }
 
 test "the rules refuse a change to a step that reaches a closed day, or misses an open one" {
@@ -398,16 +381,13 @@ test "the rules refuse a change to a step that reaches a closed day, or misses a
   for (traffic, now, is_open) in [
     (copy waiting, closing_time - 1ms, true),
     (copy waiting, closing_time, false),
-    (half_closed_with_goal(), noon, false),
+    (half_closed(has_goal: true), noon, false),
   ] {
-    expect broken_rule_after(
-      traffic,
-      now,
-      after => _ = after.set_also(("s", "any"), 0, ["/a"], now),
-    ) == ""
+    expect broken_rule(traffic, now, after => _ = after.set_also(("s", "any"), 0, ["/a"], now))
+      == ""
     wrong: List<Date> = if is_open { [date] } else { [] }
-    expect broken_rule_after(traffic, now, after => {
-      after.edit_goal(goal => goal = goal.with_also(0, ["/a"], wrong))
+    expect broken_rule(traffic, now, after => {
+      expect after.goals.update(("s", "any"), goal => goal = goal.with_also(0, ["/a"], wrong))
     }).contains("every open day, and no closed one")
   }
 }
@@ -458,7 +438,7 @@ test "the rules refuse a closing that gets any funnel's visits or converters wro
     conversions_by([1, 2, 2]),
     none,
   ] {
-    rule = broken_rule_after(half_closed_with_goal(), closing_time, traffic => {
+    rule = broken_rule(half_closed(has_goal: true), closing_time, traffic => {
       traffic.close_some(("s", date))
       if stored is some(funnel) {
         traffic.funnels.put(key, funnel)
@@ -550,11 +530,10 @@ test "the rules refuse to change or lose an alias's page, or to save a total und
   _ = open.record("s", [arrival_at(page, 1)], noon)
   var closed = copy open
   closed.close_some(("s", date))
-  expect broken_rule_after(closed, noon, after => after.long_pages.put(key, long_page(1)))
+  expect broken_rule(closed, noon, after => after.long_pages.put(key, long_page(1)))
     .contains("its own page")
-  expect broken_rule_after(closed, noon, after => after.long_pages.remove(key))
-    .contains("its own page")
-  expect broken_rule_after(open, closing_time, after => {
+  expect broken_rule(closed, noon, after => after.long_pages.remove(key)).contains("its own page")
+  expect broken_rule(open, closing_time, after => {
     after.close_some(("s", date))
     after.spell_out_totals()
   }).contains("totals change only")
@@ -582,8 +561,7 @@ test "a day that began to close before there were aliases keeps its figures as i
   answer = json.encode(report.answer(traffic, "s", question, offset: 0, limit: 9))
   traffic.close_some(("s", date), step_size: 1)
   traffic.spell_out_totals()
-  expect broken_rule_after(traffic, closing_time, after => after.close_some(("s", date))) == ""
-  traffic.close_some(("s", date))
+  make_change(edit traffic, closing_time, after => after.close_some(("s", date)))
   expect json.encode(report.answer(traffic, "s", question, offset: 0, limit: 9)) == answer
 }
 
