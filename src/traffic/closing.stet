@@ -25,7 +25,7 @@ pub fn Traffic.close_some(edit self, key: DayKey, step_size: Int = usual_step_si
   })
 
   for trail_key in emptied { @trails.remove(trail_key) }
-  for total, tally in gains.totals { @add_to_total(total, tally) }
+  for total, tally in take gains.totals { @add_to_total(total, tally) }
   for funnel_key, funnel in gains.funnels {
     @funnels.put(funnel_key, merged(@funnels.get(funnel_key), funnel))
   }

@@ -21,11 +21,12 @@ fn alias_of(page: Str) -> Alias {
   if page.size <= max_page_in_key { page } else { "#{codec.hex(sha256.sha256(page))}" }
 }
 
-fn stored_key(total: TotalKey, alias: Str) -> StoredKey {
+fn stored_key(take total: TotalKey, take alias: Alias) -> StoredKey {
   // Saved totals depend on this order.
-  claim result == (total.site_id, total.date, total.detail, alias, total.source, total.channel)
+  spec given = old total
+  claim result == (given.site_id, given.date, given.detail, old alias, given.source, given.channel)
 
-  TotalKey { site_id, date, detail, source, channel, .. } = total
+  TotalKey { site_id, date, detail, source, channel, .. } = take total
   (site_id, date, detail, alias, source, channel)
 }
 
@@ -38,7 +39,7 @@ fn stored_keys_of(site_id: Str, date: Date, view: CountedView) -> List<StoredKey
   })
 }
 
-fn Traffic.add_to_total(edit self, total: TotalKey, gain: Tally) {
+fn Traffic.add_to_total(edit self, take total: TotalKey, gain: Tally) {
   alias = alias_of(total.page)
   alias_key: AliasKey = (total.site_id, total.date, alias)
   if alias != total.page and not @long_pages.has(alias_key) {
